@@ -1,0 +1,97 @@
+// The text of a certificate. Reading a line says nothing about whether it's true.
+import big { Nat }
+import system
+
+pub type Exponent = Int where it >= 1
+
+pub data Factor { prime: Nat, exponent: Exponent = 1 }
+
+// Says that `number - 1` is `rest` times the factors, and that `witness` proves `number` prime.
+pub data Step { number: Nat, witness: Nat, rest: Nat, factors: List<Factor> }
+
+// A reason why a number is composite.
+pub type Evidence =
+  | divisor(Nat)
+  | fermat(Nat)  // A base whose power `number - 1` isn't 1, modulo the number.
+
+pub type Verdict = prime(Nat) | composite(Nat)
+
+pub type Line = heading(Verdict) | step(Step) | evidence(Evidence) | blank | unreadable
+
+pub Factor is Shown {
+  fn text(self) -> Text {
+    if @exponent == 1 { "{@prime}" } else { "{@prime}^{@exponent}" }
+  }
+}
+
+pub Step is Shown {
+  fn text(self) -> Text {
+    var line = "step {@number} witness {@witness} rest {@rest} factors"
+    for factor in @factors { line.add(" {factor}") }
+    line
+  }
+}
+
+pub Evidence is Shown {
+  fn text(self) -> Text {
+    match self {
+      :divisor(divisor) => "divisor {divisor}"
+      :fermat(base) => "fermat-witness {base}"
+    }
+  }
+}
+
+pub Verdict is Shown {
+  fn text(self) -> Text {
+    match self {
+      :prime(number) => "prime {number}"
+      :composite(number) => "composite {number}"
+    }
+  }
+}
+
+pub fn for_prime(number: Nat, steps: [Step]) -> Text {
+  var text = "{Verdict.prime(number)}\n"
+  for step in steps { text.add("{step}\n") }
+  text
+}
+
+pub fn for_composite(number: Nat, evidence: Evidence) -> Text {
+  "{Verdict.composite(number)}\n{evidence}\n"
+}
+
+// Reads decimal digits, however many there are.
+pub fn parse_number(digits: Str) -> Nat? { Nat.parse_decimal(digits, system.no_limit) }
+
+fn parse_factor(word: Str) -> Factor? {
+  (base, power) = word.cut('^')
+  prime = try parse_number(base)
+  digits = power else return Factor { prime }
+  Factor { prime, exponent: try Exponent.of(try digits.parse_digits(10)) }
+}
+
+fn parse_words(words: [Str]) -> Line? {
+  match words {
+    [] => :blank
+    ["prime", number] => :heading(:prime(try parse_number(number)))
+    ["composite", number] => :heading(:composite(try parse_number(number)))
+    ["divisor", divisor] => :evidence(:divisor(try parse_number(divisor)))
+    ["fermat-witness", base] => :evidence(:fermat(try parse_number(base)))
+    ["step", number, "witness", witness, "rest", rest, "factors", _, ..] => {
+      var factors = List<Factor>()
+      for word in words[7..] { factors.push(try parse_factor(word)) }
+      :step(Step {
+        number: try parse_number(number),
+        witness: try parse_number(witness),
+        rest: try parse_number(rest),
+        factors,
+      })
+    }
+    else => none
+  }
+}
+
+// Returns one item for each line, so that a fault above an unreadable line can be reported first.
+pub fn parse(text: Str) -> List<Line> {
+  text.lines().map(line => parse_words(line.words().list()) else :unreadable)
+}

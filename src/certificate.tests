@@ -1,0 +1,39 @@
+test "a prime's certificate reads back" (number: Nat, steps: List<Step>) {
+  written = steps.filter(step => not step.factors.is_empty())
+  var expected: List<Line> = [:heading(:prime(number))]
+  for step in written { expected.push(:step(step)) }
+  expect parse(for_prime(number, written)) == expected
+}
+
+test "a composite's certificate reads back" (number: Nat, evidence: Evidence) {
+  expect parse(for_composite(number, evidence))
+    == [:heading(:composite(number)), :evidence(evidence)]
+}
+
+test "spaces and line endings don't matter" {
+  expect parse(" step  13\twitness 2 rest 3 factors 2^2 \r\n \r\n")
+    == parse("step 13 witness 2 rest 3 factors 2^2\n\n")
+}
+
+test "anything else is unreadable" {
+  line = each(
+    "prime",
+    "prime -7",
+    "prime 7 11",
+    "prime 0x7",
+    "Prime 7",
+    "step 13 witness 2 rest 3 factors",
+    "step 13 witness 2 factors 2^2",
+    "step 13 witness 2 rest 3 factors 2^",
+    "step 13 witness 2 rest 3 factors 2^0",
+    "step 13 witness 2 rest 3 factors 2^-1",
+    "step 13 witness 2 rest 3 factors 2^2^1",
+    "step 13 witness 2 rest 3 factors 2^99999999999999999999",
+  )
+  expect parse(line) == [:unreadable]
+}
+
+test "a number may be longer than the library's usual limit" {
+  digits = "7".repeat(5_001)
+  expect parse_number(digits)?.decimal() == digits
+}
