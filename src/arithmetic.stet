@@ -1,0 +1,26 @@
+// Small helpers for big numbers, which the checker and the search share.
+import big { Nat }
+
+pub const one = Nat.from_u64(1)
+pub const two = Nat.from_u64(2)
+
+pub fn is_less(a: Nat, b: Nat) -> Bool { a.compare(b) < 0 }
+
+pub fn minus(a: Nat, b: Nat) -> Nat { a.checked_sub(b) else panic("the difference is negative") }
+
+pub fn remainder(a: Nat, b: Nat) -> Nat { a.div_rem(b)?.remainder else panic("division by zero") }
+
+pub fn power_mod(base: Nat, exponent: Nat, modulus: Nat) -> Nat {
+  big.pow_mod(base, exponent, modulus) else panic("the modulus is zero, or takes terabytes")
+}
+
+// Euclid's algorithm. `Nat.gcd` is faster, but its result isn't proved, so the checker uses this.
+pub fn common_divisor(a: Nat, b: Nat) -> Nat {
+  var larger = a, smaller = b
+  while not smaller.is_zero() { (larger, smaller) = (smaller, remainder(larger, smaller)) }
+  larger
+}
+
+test "common_divisor agrees with the library" (a: Nat, b: Nat, shared: Nat) {
+  expect common_divisor(a.mul(shared), b.mul(shared)) == a.gcd(b).mul(shared)
+}

@@ -1,0 +1,72 @@
+fn step_of(line: Str) -> Step {
+  [:step(step)] = certificate.parse(line) else panic("not a step")
+  step
+}
+
+fn flaw_of(line: Str) -> Flaw? { find_flaw(step_of(line)) }
+
+expect flaw_of("step 3 witness 2 rest 1 factors 2") is none
+expect flaw_of("step 2311 witness 3 rest 1 factors 2 3 5 7 11") is none
+expect flaw_of("step 65537 witness 3 rest 1 factors 2^16") is none
+expect flaw_of("step 65537 witness 3 rest 2 factors 2^16") == :wrong_product
+expect flaw_of("step 65537 witness 3 rest 512 factors 2^7") == :too_little_factored
+expect flaw_of("step 65537 witness 0 rest 1 factors 2^16") == :power_is_not_one
+expect flaw_of("step 65537 witness 2 rest 1 factors 2^16") == :shares_a_divisor(arithmetic.two)
+expect flaw_of("step 1 witness 1 rest 0 factors 2") is not none
+
+test "a huge exponent is refused without being worked out" {
+  expect flaw_of("step 5 witness 2 rest 1 factors 2^9223372036854775807") == :wrong_product
+  expect flaw_of("step 1 witness 2 rest 0 factors 2^9223372036854775807") == :wrong_product
+}
+
+test "no witness proves the Carmichael number 561 prime" {
+  for witness in 0..561 {
+    expect flaw_of("step 561 witness {witness} rest 1 factors 2^4 5 7") is not none
+    expect flaw_of("step 561 witness {witness} rest 16 factors 5 7") is not none
+  }
+}
+
+fn plain_power(base: Int, exponent: Int, modulus: Int) -> Int {
+  var power = 1 % modulus
+  for _ in 0..exponent { power = power * base % modulus }
+  power
+}
+
+// The theorem's conditions as a textbook gives them. A prime is listed once for each use.
+fn plain_flaw(number: Int, witness: Int, primes: [Int]) -> Flaw? {
+  var factored = 1
+  for prime in primes { factored *= prime }
+  if (factored + 1) * (factored + 1) <= number { return :too_little_factored }
+  if plain_power(witness, number - 1, number) != 1 { return :power_is_not_one }
+  unsettled = try primes.first_where(prime => {
+    (plain_power(witness, (number - 1) / prime, number) - 1).gcd(number) != 1
+  })
+
+  :shares_a_divisor(Nat.from_u64(u64(unsettled)))
+}
+
+fn plain_factors(number: Int) -> List<Int> {
+  var primes = List<Int>(), left = number
+  for divisor in 2..=number {
+    while left % divisor == 0 {
+      primes.push(divisor)
+      left /= divisor
+    }
+  }
+
+  primes
+}
+
+test "every small step gets the textbook's answer" {
+  for number in 3..120 {
+    for rest in 1..number - 1 {
+      if (number - 1) % rest != 0 { continue }
+      primes = plain_factors((number - 1) / rest)
+      factors = primes.chunks_by(prime => prime).map(run => "{run[0]}^{run.size}").join(" ")
+      for witness in 0..8 {
+        expect flaw_of("step {number} witness {witness} rest {rest} factors {factors}")
+          == plain_flaw(number, witness, primes)
+      }
+    }
+  }
+}
