@@ -1,0 +1,105 @@
+// Checks a whole certificate. It uses nothing of the search that makes one.
+import big { Nat }
+import ./arithmetic { common_divisor, is_less, minus, one, power_mod, two }
+import ./certificate { Evidence, Line, Verdict }
+import ./pocklington
+
+pub type Problem =
+  | no_heading
+  | not_a_step
+  | unproven_factor(Nat)
+  | flawed_step(pocklington.Flaw)
+  | no_step_for_heading
+  | not_evidence
+  | false_evidence(Evidence)
+  | no_evidence
+
+pub data Fault { line_number: Int, problem: Problem }
+
+fn Problem.message(self) -> Text {
+  match self {
+    :no_heading => "expected `prime N` or `composite N`"
+    :not_a_step => "expected `step N witness A rest R factors Q Q^E ...`"
+    :unproven_factor(factor) => "no earlier step proves the factor {factor} prime"
+    :flawed_step(:wrong_product) => "the rest times the factors isn't N - 1"
+    :flawed_step(:too_little_factored) => "the factors are too few: (product + 1)^2 isn't above N"
+    :flawed_step(:power_is_not_one) => "witness^(N-1) isn't 1 modulo N"
+    :flawed_step(:shares_a_divisor(prime)) =>
+      "witness^((N-1)/{prime}) - 1 has a divisor in common with N"
+    :no_step_for_heading => "no step proves this number"
+    :not_evidence => "expected `divisor D` or `fermat-witness A`"
+    :false_evidence(:divisor(_)) => "this isn't a divisor of N that's above 1 and below N"
+    :false_evidence(:fermat(_)) => "the witness has to be from 1 to N - 1, with witness^(N-1) not 1"
+    :no_evidence => "no evidence follows"
+  }
+}
+
+pub Fault is Shown {
+  fn text(self) -> Text { "faulty at line {@line_number}: {@problem.message()}" }
+}
+
+// Returns what's wrong with a line under a `prime` heading, given the primes proved above it.
+fn step_problem(line: Line, proven: Set<Nat>) -> Problem? {
+  if line is :blank { return none }
+  :step(step) = line else return :not_a_step
+  for factor in step.factors {
+    if not proven.has(factor.prime) { return :unproven_factor(factor.prime) }
+  }
+
+  :flawed_step(try pocklington.find_flaw(step))
+}
+
+fn check_prime(number: Nat, lines: [Line]) {
+  var proven = Set<Nat>()
+  proven.add(two)
+  for index in 1..lines.size {
+    line = lines[index]
+    if step_problem(line, proven) is some(problem) {
+      fail Fault { line_number: index + 1, problem }
+    }
+
+    if line is :step(step) { proven.add(step.number) }
+  }
+
+  if not proven.has(number) { fail Fault { line_number: 1, problem: :no_step_for_heading } }
+}
+
+fn shows_composite(evidence: Evidence, number: Nat) -> Bool {
+  match evidence {
+    :divisor(divisor) => is_less(one, divisor)
+      and is_less(divisor, number)
+      and common_divisor(number, divisor) == divisor
+    :fermat(base) => not base.is_zero()
+      and is_less(base, number)
+      and power_mod(base, minus(number, one), number) != one
+  }
+}
+
+fn check_composite(number: Nat, lines: [Line]) {
+  var has_evidence = false
+  for index in 1..lines.size {
+    if lines[index] is :blank { continue }
+    line_number = index + 1
+    :evidence(evidence) = lines[index] else fail Fault { line_number, problem: :not_evidence }
+    if not shows_composite(evidence, number) {
+      fail Fault { line_number, problem: :false_evidence(evidence) }
+    }
+
+    has_evidence = true
+  }
+
+  if not has_evidence { fail Fault { line_number: 1, problem: :no_evidence } }
+}
+
+// Returns the verdict on the certificate's first line if the other lines prove it, or else fails
+// with the first fault.
+pub fn check(text: Str) -> Verdict {
+  lines = certificate.parse(text)
+  [:heading(verdict), ..] = lines else fail Fault { line_number: 1, problem: :no_heading }
+  match verdict {
+    :prime(number) => check_prime(number, lines)
+    :composite(number) => check_composite(number, lines)
+  }
+
+  verdict
+}

@@ -1,0 +1,97 @@
+import tasks
+
+const million = """
+  prime 1000003
+  step 41 witness 3 rest 5 factors 2^3
+  step 83 witness 2 rest 2 factors 41
+  step 499 witness 2 rest 6 factors 83
+  step 166667 witness 2 rest 334 factors 499
+  step 1000003 witness 2 rest 6 factors 166667
+  """
+
+fn outcome(text: Str) -> Text {
+  "{check(text)}" catch fault { "{fault}" }
+}
+
+expect outcome(million) == "prime 1000003"
+expect outcome(million + "\n\n") == "prime 1000003"
+expect outcome("prime 2") == "prime 2"
+expect outcome("composite 561\ndivisor 33") == "composite 561"
+expect outcome("composite 341\nfermat-witness 3") == "composite 341"
+
+test "each fault is reported at its line" {
+  expect outcome("") == "faulty at line 1: expected `prime N` or `composite N`"
+  expect outcome(million.replace("prime 1000003", "prime 1000001"))
+    == "faulty at line 1: no step proves this number"
+  expect outcome(million.replace("rest 5", "rest 6"))
+    == "faulty at line 2: the rest times the factors isn't N - 1"
+  expect outcome(million.replace("rest 2 factors 41", "rest 41 factors 2"))
+    == "faulty at line 3: the factors are too few: (product + 1)^2 isn't above N"
+  expect outcome(million.replace("499 witness 2", "499 witness 499"))
+    == "faulty at line 4: witness^(N-1) isn't 1 modulo N"
+  expect outcome(million.replace("166667 witness 2", "166667 witness 1"))
+    == "faulty at line 5: witness^((N-1)/499) - 1 has a divisor in common with N"
+  expect outcome(million.replace("rest 6 factors 166667", "rest 2 factors 500001"))
+    == "faulty at line 6: no earlier step proves the factor 500001 prime"
+  expect outcome(million + "\nprime 4")
+    == "faulty at line 7: expected `step N witness A rest R factors Q Q^E ...`"
+}
+
+test "of two faults, the first is reported, even if the second is unreadable" {
+  expect check(million.replace("rest 2 ", "rest 3 ").replace("rest 334", "rubbish")) fails Fault {
+    line_number: 3,
+    problem: :flawed_step(:wrong_product),
+  }
+}
+
+test "a certificate is faulty without any one of its lines, or with any two swapped" {
+  lines = million.lines()
+  for i in 0..lines.size {
+    var shorter = copy lines
+    _ = shorter.remove(i)
+    expect check(shorter.join("\n")) fails Fault { .. }
+    for j in 0..i {
+      var swapped = copy lines
+      swapped.swap(i, j)
+      expect outcome(swapped.join("\n")).starts_with("faulty at line {j + 1}:")
+    }
+  }
+}
+
+test "a step can't rest on itself, on 1 or on 0" {
+  factor = each("15", "1", "0")
+  expect outcome("prime 15\nstep 15 witness 14 rest 14 factors {factor}")
+    == "faulty at line 2: no earlier step proves the factor {factor} prime"
+}
+
+test "evidence is accepted exactly when it's true" {
+  for number in 0..40 {
+    for given in 0..45 {
+      accepted = "composite {number}"
+      expect (outcome("{accepted}\ndivisor {given}") == accepted)
+        == (1 < given < number and number % given == 0)
+
+      var power = 1
+      for _ in 1..number { power = power * given % number }
+      expect (outcome("{accepted}\nfermat-witness {given}") == accepted)
+        == (0 < given < number and power != 1)
+    }
+  }
+}
+
+test "a composite needs evidence, and nothing else" {
+  expect outcome("composite 15\n\n") == "faulty at line 1: no evidence follows"
+  expect outcome("composite 15\ndivisor 3\ndivisor 4")
+    == "faulty at line 3: this isn't a divisor of N that's above 1 and below N"
+  expect outcome("composite 15\nstep 3 witness 2 rest 1 factors 2")
+    == "faulty at line 2: expected `divisor D` or `fermat-witness A`"
+}
+
+test "damage never makes the checker hang, or accept another number" (at: u16, byte: u8?) {
+  var damaged = copy million.bytes
+  index = Int(at) % damaged.size
+  if byte is some(new_byte) { damaged[index] = new_byte } else { damaged.truncate(index) }
+  limits = tasks.Limits { cpu: :total(1s), memory: 1 << 28 }
+  said = tasks.isolated(limits: limits, () => outcome(damaged.utf8_lossy()))
+  expect said == "prime 1000003" or said.starts_with("faulty at line ")
+}
