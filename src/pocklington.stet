@@ -3,15 +3,46 @@
 // Let n - 1 be F * rest, where F is the product of the factors. Suppose that a^(n-1) is 1 modulo n,
 // and that a^((n-1)/q) - 1 has no divisor in common with n, for each prime q of F. Then every prime
 // that divides n is above F. So if (F + 1)^2 > n, then n is prime.
-import big { Nat }
+part proofs/pocklington
+
+import big { Nat, power }
 import ./arithmetic { common_divisor, is_less, minus, one, power_mod }
 import ./certificate { Factor, Step }
+import ./number_theory { gcd, is_prime }
 
 pub type Flaw =
   | wrong_product
   | too_little_factored
   | power_is_not_one
   | shares_a_divisor(Nat)  // It holds the prime that the witness fails for.
+
+pub spec fn product(factors: [Factor]) -> Int {
+  claim result >= 0
+
+  last = factors.last() else return 1
+  proof big.power_is_nonnegative(last.prime.value(), last.exponent)
+  product(factors[..factors.size - 1]) * power(last.prime.value(), last.exponent)
+}
+
+// Says that a^((n-1)/q) - 1 has no divisor in common with n.
+pub spec fn settles(a: Int, q: Int, n: Int) -> Bool {
+  q > 0 and n > 0 and gcd(power(a, (n - 1) / q) % n + n - 1, n) == 1
+}
+
+pub spec fn has_prime_factors(step: Step) -> Bool {
+  every factor in step.factors { is_prime(factor.prime.value()) }
+}
+
+pub spec fn meets_conditions(step: Step) -> Bool {
+  n = step.number.value()
+  a = step.witness.value()
+  factored = product(step.factors)
+  n > 1
+    and n - 1 == factored * step.rest.value()
+    and (factored + 1) * (factored + 1) > n
+    and power(a, n - 1) % n == 1
+    and every factor in step.factors { settles(a, factor.prime.value(), n) }
+}
 
 // Returns true if `factored`, as a part of `number - 1`, is enough to prove `number` prime.
 pub fn is_enough(factored: Nat, number: Nat) -> Bool {
@@ -41,19 +72,19 @@ fn repeat_product(factors: [Factor], limit: Nat) -> Nat? {
 }
 
 // Returns the first prime q for which witness^((number-1)/q) - 1 shares a divisor with the number.
-// `power` is the witness raised to `number - 1` over all of these primes. Each half of them gets
+// `raised` is the witness raised to `number - 1` over all of these primes. Each half of them gets
 // the power that leaves out only its own, so k primes cost log k long powers, and not k.
-fn first_unsettled(power: Nat, factors: [Factor], number: Nat) -> Nat? {
+fn first_unsettled(raised: Nat, factors: [Factor], number: Nat) -> Nat? {
   if factors.is_empty() { return none }
   if factors.size == 1 {
-    power_less_one = power.add(minus(number, one))  // Adding `number` keeps it from going below 0.
-    return if common_divisor(power_less_one, number) == one { none } else { factors[0].prime }
+    less_one = raised.add(minus(number, one))  // Adding `number` keeps it from going below 0.
+    return if common_divisor(less_one, number) == one { none } else { factors[0].prime }
   }
 
   left = factors[..factors.size / 2]
   right = factors[factors.size / 2..]
-  first_unsettled(power_mod(power, prime_product(right), number), left, number)
-    else first_unsettled(power_mod(power, prime_product(left), number), right, number)
+  first_unsettled(power_mod(raised, prime_product(right), number), left, number)
+    else first_unsettled(power_mod(raised, prime_product(left), number), right, number)
 }
 
 pub fn find_flaw(step: Step) -> Flaw? {
@@ -66,7 +97,7 @@ pub fn find_flaw(step: Step) -> Flaw? {
   if not is_enough(factored, step.number) { return :too_little_factored }
 
   // This also rules out the number 1, since every power is 0 modulo 1.
-  power = power_mod(step.witness, repeats.mul(step.rest), step.number)
-  if power_mod(power, primes, step.number) != one { return :power_is_not_one }
-  :shares_a_divisor(try first_unsettled(power, step.factors, step.number))
+  raised = power_mod(step.witness, repeats.mul(step.rest), step.number)
+  if power_mod(raised, primes, step.number) != one { return :power_is_not_one }
+  :shares_a_divisor(try first_unsettled(raised, step.factors, step.number))
 }

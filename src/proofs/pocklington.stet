@@ -1,0 +1,139 @@
+// The proof of Pocklington's theorem, and what ties the checker's arithmetic to it.
+part of pocklington
+
+// The theorem
+
+// If q is a prime that doesn't divide k, then taking q's out of a multiple of k leaves one.
+proof fn cancel_prime_power(q: Int, exponent: Int, rest: Int, k: Int) {
+  require is_prime(q), exponent >= 0, rest >= 0, k > 0, k % q != 0
+  require power(q, exponent) * rest % k == 0
+  claim rest % k == 0
+  decreases exponent
+
+  if exponent > 0 {
+    smaller = power(q, exponent - 1) * rest
+    prove power(q, exponent) * rest == q * smaller
+    times = q * smaller / k
+    prove times * k == q * smaller
+    number_theory.multiple_has_no_remainder(q, smaller)
+    number_theory.euclid(q, times, k)
+    big.multiply_both_sides(k, times, q * (times / q))
+    prove smaller == k * (times / q)
+    number_theory.multiple_has_no_remainder(k, times / q)
+    cancel_prime_power(q, exponent - 1, rest, k)
+  }
+}
+
+proof fn cancel_factors(factors: [Factor], rest: Int, k: Int) {
+  require rest >= 0, k > 0, product(factors) * rest % k == 0
+  require every factor in factors {
+    is_prime(factor.prime.value()) and k % factor.prime.value() != 0
+  }
+
+  claim rest % k == 0
+  decreases factors.size
+
+  if factors.last() is some(last) {
+    others = factors[..factors.size - 1]
+    part = power(last.prime.value(), last.exponent)
+    big.multiply_both_sides(rest, product(factors), product(others) * part)
+    cancel_factors(others, part * rest, k)
+    cancel_prime_power(last.prime.value(), last.exponent, rest, k)
+  }
+}
+
+// A witness that settles q can't reach 1, modulo a divisor p of n, in a period that fits into n - 1
+// a multiple of q times.
+proof fn period_keeps_prime(a: Int, q: Int, n: Int, p: Int, period: Int, times: Int) {
+  require a >= 0, q > 1, n > 1, p > 1, n % p == 0, settles(a, q, n)
+  require period > 0, times > 0, period * times == n - 1, power(a, period) % p == 1
+  claim times % q != 0
+
+  if times % q == 0 {
+    exponent = period * (times / q)
+    big.multiply_both_sides(period, times, q * (times / q))
+    number_theory.multiple_has_no_remainder(q, exponent)
+    prove (n - 1) / q == exponent
+    number_theory.power_stays_one(a, period, times / q, p)
+    big.power_is_nonnegative(a, exponent)
+    number_theory.remainder_of_remainder(power(a, exponent), n, p)
+    x = power(a, exponent) % n
+    number_theory.remainder_of_sum(x - 1, n, p)
+    big.division_is_unique(x - 1, p, x / p, 0)
+    number_theory.divides_gcd(p, x + n - 1, n)
+  }
+}
+
+proof fn prime_divisor_is_large(step: Step, p: Int) {
+  require has_prime_factors(step), meets_conditions(step), is_prime(p), step.number.value() % p == 0
+  claim p > product(step.factors)
+
+  n = step.number.value()
+  a = step.witness.value()
+  rest = step.rest.value()
+  big.power_is_nonnegative(a, n - 1)
+  big.power_is_nonnegative(a, n - 2)
+  number_theory.remainder_of_remainder(power(a, n - 1), n, p)
+  prove power(a, n - 1) % p == 1
+  if a % p == 0 { number_theory.divides_multiple(p, a, power(a, n - 2)) }
+  number_theory.fermat(a, p)
+
+  // The witness returns to 1 in a period that divides both n - 1 and p - 1.
+  period = gcd(n - 1, p - 1)
+  number_theory.common_period(a, n - 1, p - 1, p)
+  number_theory.divides_gcd(period, n - 1, p - 1)
+  prove period <= p - 1
+  times = (n - 1) / period
+  prove period * times == n - 1
+
+  // None of the factors divides `times`, so they're all in the period.
+  prove every factor in step.factors { times % factor.prime.value() != 0 } by {
+    period_keeps_prime(a, factor.prime.value(), n, p, period, times)
+  }
+
+  number_theory.multiple_has_no_remainder(times, period)
+  cancel_factors(step.factors, rest, times)
+  prove rest > 0
+  prove times <= rest
+  prove period >= product(step.factors)
+}
+
+proof fn divisor_is_large(step: Step, d: Int) {
+  require has_prime_factors(step), meets_conditions(step), d > 1, step.number.value() % d == 0
+  claim d > product(step.factors)
+  decreases d
+
+  if is_prime(d) {
+    prime_divisor_is_large(step, d)
+  } else {
+    prove every smaller in 2..d {
+      if d % smaller == 0 { d > product(step.factors) }
+    } by {
+      number_theory.remainder_of_remainder(step.number.value(), d, smaller)
+      divisor_is_large(step, smaller)
+    }
+  }
+}
+
+proof fn has_no_divisor(step: Step, d: Int) {
+  require has_prime_factors(step), meets_conditions(step), 1 < d < step.number.value()
+  claim step.number.value() % d != 0
+
+  n = step.number.value()
+  if n % d == 0 {
+    least = product(step.factors) + 1
+    divisor_is_large(step, d)
+    prove n / d * d == n and n / d > 1
+    number_theory.multiple_has_no_remainder(n / d, d)
+    divisor_is_large(step, n / d)
+    prove least * least <= n / d * d
+  }
+}
+
+pub proof fn pocklington_theorem(step: Step) {
+  require has_prime_factors(step), meets_conditions(step)
+  claim is_prime(step.number.value())
+  prove every d in 2..step.number.value() { step.number.value() % d != 0 } by {
+    has_no_divisor(step, d)
+  }
+}
