@@ -1,10 +1,15 @@
 // Small helpers for big numbers, which the checker and the search share.
 import big { Nat }
+import ./number_theory
 
 pub const one = Nat.from_u64(1)
 pub const two = Nat.from_u64(2)
 
 pub fn is_less(a: Nat, b: Nat) -> Bool { a.compare(b) < 0 }
+
+pub fn is_same(a: Nat, b: Nat) -> Bool { a.compare(b) == 0 }
+
+pub fn is_one(a: Nat) -> Bool { is_same(a, one) }
 
 pub fn minus(a: Nat, b: Nat) -> Nat { a.checked_sub(b) else panic("the difference is negative") }
 
@@ -16,8 +21,16 @@ pub fn power_mod(base: Nat, exponent: Nat, modulus: Nat) -> Nat {
 
 // Euclid's algorithm. `Nat.gcd` is faster, but its result isn't proved, so the checker uses this.
 pub fn common_divisor(a: Nat, b: Nat) -> Nat {
+  claim result.value() == number_theory.gcd(a.value(), b.value())
+
   var larger = a, smaller = b
-  while not smaller.is_zero() { (larger, smaller) = (smaller, remainder(larger, smaller)) }
+  while not smaller.is_zero() {
+    invariant number_theory.gcd(larger.value(), smaller.value())
+      == number_theory.gcd(a.value(), b.value())
+
+    (larger, smaller) = (smaller, remainder(larger, smaller))
+  }
+
   larger
 }
 

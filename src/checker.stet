@@ -1,7 +1,8 @@
 // Checks a whole certificate. It uses nothing of the search that makes one.
 import big { Nat }
-import ./arithmetic { common_divisor, is_less, minus, one, power_mod, two }
+import ./arithmetic { common_divisor, is_less, is_one, is_same, minus, one, power_mod, two }
 import ./certificate { Evidence, Line, Verdict }
+import ./number_theory { is_composite, is_prime }
 import ./pocklington
 
 pub type Problem =
@@ -40,6 +41,9 @@ pub Fault is Shown {
 
 // Returns what's wrong with a line under a `prime` heading, given the primes proved above it.
 fn step_problem(line: Line, proven: Set<Nat>) -> Problem? {
+  proved require every prime in proven { is_prime(prime.value()) }
+  claim if result is none and line is :step(step) { is_prime(step.number.value()) }
+
   if line is :blank { return none }
   :step(step) = line else return :not_a_step
   for factor in step.factors {
@@ -50,9 +54,13 @@ fn step_problem(line: Line, proven: Set<Nat>) -> Problem? {
 }
 
 fn check_prime(number: Nat, lines: [Line]) {
+  claim if succeeds { is_prime(number.value()) }
+
   var proven = Set<Nat>()
   proven.add(two)
   for index in 1..lines.size {
+    invariant every prime in proven { is_prime(prime.value()) }
+
     line = lines[index]
     if step_problem(line, proven) is some(problem) {
       fail Fault { line_number: index + 1, problem }
@@ -65,19 +73,42 @@ fn check_prime(number: Nat, lines: [Line]) {
 }
 
 fn shows_composite(evidence: Evidence, number: Nat) -> Bool {
+  claim if result { is_composite(number.value()) }
+
+  if evidence is :divisor(divisor) {
+    prove if divisor.value() > 0 {
+      (number_theory.gcd(number.value(), divisor.value()) == divisor.value())
+        == (number.value() % divisor.value() == 0)
+    } by {
+      number_theory.divides_gcd(divisor.value(), number.value(), divisor.value())
+    }
+  }
+
+  if evidence is :fermat(base) {
+    prove if is_prime(number.value()) and 0 < base.value() < number.value() {
+      big.power(base.value(), number.value() - 1) % number.value() == 1
+    } by {
+      number_theory.fermat(base.value(), number.value())
+    }
+  }
+
   match evidence {
     :divisor(divisor) => is_less(one, divisor)
       and is_less(divisor, number)
-      and common_divisor(number, divisor) == divisor
+      and is_same(common_divisor(number, divisor), divisor)
     :fermat(base) => not base.is_zero()
       and is_less(base, number)
-      and power_mod(base, minus(number, one), number) != one
+      and not is_one(power_mod(base, minus(number, one), number))
   }
 }
 
 fn check_composite(number: Nat, lines: [Line]) {
+  claim if succeeds { is_composite(number.value()) }
+
   var has_evidence = false
   for index in 1..lines.size {
+    invariant if has_evidence { is_composite(number.value()) }
+
     if lines[index] is :blank { continue }
     line_number = index + 1
     :evidence(evidence) = lines[index] else fail Fault { line_number, problem: :not_evidence }
@@ -94,6 +125,10 @@ fn check_composite(number: Nat, lines: [Line]) {
 // Returns the verdict on the certificate's first line if the other lines prove it, or else fails
 // with the first fault.
 pub fn check(text: Str) -> Verdict {
+  // Whatever the text is, a verdict that comes back is true.
+  claim if succeeds and result is :prime(number) { is_prime(number.value()) }
+  claim if succeeds and result is :composite(number) { is_composite(number.value()) }
+
   lines = certificate.parse(text)
   [:heading(verdict), ..] = lines else fail Fault { line_number: 1, problem: :no_heading }
   match verdict {

@@ -6,7 +6,7 @@
 part proofs/pocklington
 
 import big { Nat, power }
-import ./arithmetic { common_divisor, is_less, minus, one, power_mod }
+import ./arithmetic { common_divisor, is_less, is_one, is_same, minus, one, power_mod }
 import ./certificate { Factor, Step }
 import ./number_theory { gcd, is_prime }
 
@@ -52,52 +52,104 @@ pub fn is_enough(factored: Nat, number: Nat) -> Bool {
 
 // Multiplies the primes, without their exponents.
 fn prime_product(factors: [Factor]) -> Nat {
-  var product = one
-  for factor in factors { product = product.mul(factor.prime) }
-  product
+  claim result.value() == primes_of(factors)
+
+  var total = one
+  for at, factor in factors {
+    invariant total.value() == primes_of(factors[..at])
+
+    total = total.mul(factor.prime)
+  }
+
+  total
 }
 
 // Multiplies what `prime_product` leaves out. It gives up as soon as that's sure to be above
 // `limit`, since a few bytes of a hostile exponent could otherwise fill the memory.
 fn repeat_product(factors: [Factor], limit: Nat) -> Nat? {
-  var product = one
-  for factor in factors {
-    repeats = factor.exponent - 1
-    if i128(repeats) * (factor.prime.bit_length() - 1) > limit.bit_length() { return none }
-    product = product.mul(factor.prime.pow(repeats))
-    if is_less(limit, product) { return none }
+  proved require are_above_one(factors)
+  claim if result is some(total) {
+    total.value() == repeats_of(factors)
+  } else {
+    repeats_of(factors) > limit.value()
   }
 
-  product
+  var total = one
+  for at, factor in factors {
+    invariant total.value() == repeats_of(factors[..at])
+
+    proof repeats_only_grow(factors, at + 1)
+    repeats = factor.exponent - 1
+    proof long_power_is_larger(factor.prime, repeats, limit)
+    if i128(repeats) * (factor.prime.bit_length() - 1) > limit.bit_length() { return none }
+    total = total.mul(factor.prime.pow(repeats))
+    if is_less(limit, total) { return none }
+  }
+
+  total
 }
 
 // Returns the first prime q for which witness^((number-1)/q) - 1 shares a divisor with the number.
 // `raised` is the witness raised to `number - 1` over all of these primes. Each half of them gets
 // the power that leaves out only its own, so k primes cost log k long powers, and not k.
-fn first_unsettled(raised: Nat, factors: [Factor], number: Nat) -> Nat? {
+fn first_unsettled(raised: Nat, factors: [Factor], number: Nat, origin: ProofOnly<Power>) -> Nat? {
+  proved require are_above_one(factors), number.value() > 1, origin.base >= 0, origin.exponent >= 0
+  proved require raised.value() == power(origin.base, origin.exponent) % number.value()
+  proved require origin.exponent * primes_of(factors) == number.value() - 1
+  claim (result is none)
+    == every factor in factors { settles(origin.base, factor.prime.value(), number.value()) }
+
   if factors.is_empty() { return none }
   if factors.size == 1 {
+    prove primes_of(factors) == factors[0].prime.value()
+    proof number_theory.multiple_has_no_remainder(factors[0].prime.value(), origin.exponent)
     less_one = raised.add(minus(number, one))  // Adding `number` keeps it from going below 0.
-    return if common_divisor(less_one, number) == one { none } else { factors[0].prime }
+    return if is_one(common_divisor(less_one, number)) { none } else { factors[0].prime }
   }
 
   left = factors[..factors.size / 2]
   right = factors[factors.size / 2..]
-  first_unsettled(power_mod(raised, prime_product(right), number), left, number)
-    else first_unsettled(power_mod(raised, prime_product(left), number), right, number)
+  proof halves_share_the_primes(factors, factors.size / 2, origin, number.value())
+  for_left = power_mod(raised, prime_product(right), number)
+  if first_unsettled(for_left, left, number, proof_only(origin.raised_to(right))) is some(prime) {
+    return prime
+  }
+
+  for_right = power_mod(raised, prime_product(left), number)
+  first_unsettled(for_right, right, number, proof_only(origin.raised_to(left)))
 }
 
 pub fn find_flaw(step: Step) -> Flaw? {
-  require step.factors.all(factor => is_less(one, factor.prime))
+  proved require has_prime_factors(step)
+
+  // It accepts exactly the steps that meet the theorem's conditions, and never one for a composite.
+  claim (result is none) == meets_conditions(step)
+  claim if result is none { is_prime(step.number.value()) }
+
+  proof product_splits(step.factors)
+  prove if meets_conditions(step) { is_prime(step.number.value()) } by { pocklington_theorem(step) }
+  prove if meets_conditions(step) { repeats_of(step.factors) <= step.number.value() } by {
+    prove step.rest.value() >= 1
+    prove product(step.factors) <= step.number.value()
+  }
 
   repeats = repeat_product(step.factors, step.number) else return :wrong_product
   primes = prime_product(step.factors)
   factored = primes.mul(repeats)
-  if factored.mul(step.rest).add(one) != step.number { return :wrong_product }
+  if not is_same(factored.mul(step.rest).add(one), step.number) { return :wrong_product }
   if not is_enough(factored, step.number) { return :too_little_factored }
 
   // This also rules out the number 1, since every power is 0 modulo 1.
-  raised = power_mod(step.witness, repeats.mul(step.rest), step.number)
-  if power_mod(raised, primes, step.number) != one { return :power_is_not_one }
-  :shares_a_divisor(try first_unsettled(raised, step.factors, step.number))
+  exponent = repeats.mul(step.rest)
+  raised = power_mod(step.witness, exponent, step.number)
+  spec origin = Power { base: step.witness.value(), exponent: exponent.value() }
+  prove origin.exponent * primes.value() == step.number.value() - 1
+  proof number_theory.power_of_reduced_power(
+    origin.base,
+    origin.exponent,
+    primes.value(),
+    step.number.value(),
+  )
+  if not is_one(power_mod(raised, primes, step.number)) { return :power_is_not_one }
+  :shares_a_divisor(try first_unsettled(raised, step.factors, step.number, proof_only(origin)))
 }

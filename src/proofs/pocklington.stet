@@ -1,6 +1,127 @@
 // The proof of Pocklington's theorem, and what ties the checker's arithmetic to it.
 part of pocklington
 
+// The checker's arithmetic
+
+spec data Power { base: Int, exponent: Int }
+
+spec fn Power.raised_to(self, factors: [Factor]) -> Power {
+  Power { base: @base, exponent: @exponent * primes_of(factors) }
+}
+
+spec fn are_above_one(factors: [Factor]) -> Bool {
+  every factor in factors { factor.prime.value() > 1 }
+}
+
+spec fn primes_of(factors: [Factor]) -> Int {
+  claim result >= 0
+
+  last = factors.last() else return 1
+  primes_of(factors[..factors.size - 1]) * last.prime.value()
+}
+
+spec fn repeats_of(factors: [Factor]) -> Int {
+  last = factors.last() else return 1
+  repeats_of(factors[..factors.size - 1]) * power(last.prime.value(), last.exponent - 1)
+}
+
+proof fn product_splits(factors: [Factor]) {
+  require are_above_one(factors)
+  claim product(factors) == primes_of(factors) * repeats_of(factors)
+  claim primes_of(factors) >= 1 and repeats_of(factors) >= 1
+  decreases factors.size
+
+  if factors.last() is some(last) {
+    others = factors[..factors.size - 1]
+    product_splits(others)
+    q = last.prime.value()
+    prove power(q, last.exponent) == q * power(q, last.exponent - 1)
+    big.multiply_both_sides(
+      product(others),
+      power(q, last.exponent),
+      q * power(q, last.exponent - 1),
+    )
+    big.multiply_both_sides(
+      q * power(q, last.exponent - 1),
+      product(others),
+      primes_of(others) * repeats_of(others),
+    )
+  }
+}
+
+proof fn repeats_only_grow(factors: [Factor], count: Int) {
+  require are_above_one(factors), 1 <= count <= factors.size
+  claim repeats_of(factors) >= repeats_of(factors[..count])
+  claim repeats_of(factors[..count])
+    >= power(factors[count - 1].prime.value(), factors[count - 1].exponent - 1)
+  decreases factors.size
+
+  product_splits(factors[..factors.size - 1])
+  product_splits(factors[..count - 1])
+  if count < factors.size { repeats_only_grow(factors[..factors.size - 1], count) }
+}
+
+proof fn power_has_enough_bits(q: Int, bits: Int, repeats: Int) {
+  require bits >= 0, repeats >= 0, power(2, bits) <= q
+  claim power(2, repeats * bits) <= power(q, repeats)
+  decreases repeats
+
+  if repeats > 0 {
+    power_has_enough_bits(q, bits, repeats - 1)
+    big.exponents_add(2, bits, (repeats - 1) * bits)
+  }
+}
+
+proof fn long_power_is_larger(q: Nat, repeats: Int, limit: Nat) {
+  require q.value() > 1, repeats >= 0
+  claim if repeats * (q.bit_length() - 1) > limit.bit_length() {
+    power(q.value(), repeats) > limit.value()
+  }
+
+  if repeats * (q.bit_length() - 1) > limit.bit_length() {
+    power_has_enough_bits(q.value(), q.bit_length() - 1, repeats)
+    big.power_of_two_is_monotonic(limit.bit_length(), repeats * (q.bit_length() - 1))
+  }
+}
+
+proof fn primes_split(factors: [Factor], at: Int) {
+  require 0 <= at <= factors.size
+  claim primes_of(factors) == primes_of(factors[..at]) * primes_of(factors[at..])
+  decreases factors.size
+
+  if at < factors.size {
+    others = factors[..factors.size - 1]
+    primes_split(others, at)
+    last = factors[factors.size - 1].prime.value()
+    prove primes_of(factors[at..]) == primes_of(others[at..]) * last
+    big.multiply_both_sides(
+      last,
+      primes_of(others),
+      primes_of(factors[..at]) * primes_of(others[at..]),
+    )
+  }
+}
+
+proof fn halves_share_the_primes(factors: [Factor], at: Int, origin: Power, n: Int) {
+  require 0 <= at <= factors.size, origin.base >= 0, origin.exponent >= 0, n > 1
+  require origin.exponent * primes_of(factors) == n - 1
+  claim origin.raised_to(factors[at..]).exponent * primes_of(factors[..at]) == n - 1
+  claim origin.raised_to(factors[..at]).exponent * primes_of(factors[at..]) == n - 1
+  claim power(power(origin.base, origin.exponent) % n, primes_of(factors[..at])) % n
+    == power(origin.base, origin.exponent * primes_of(factors[..at])) % n
+  claim power(power(origin.base, origin.exponent) % n, primes_of(factors[at..])) % n
+    == power(origin.base, origin.exponent * primes_of(factors[at..])) % n
+
+  primes_split(factors, at)
+  big.multiply_both_sides(
+    origin.exponent,
+    primes_of(factors),
+    primes_of(factors[..at]) * primes_of(factors[at..]),
+  )
+  number_theory.power_of_reduced_power(origin.base, origin.exponent, primes_of(factors[..at]), n)
+  number_theory.power_of_reduced_power(origin.base, origin.exponent, primes_of(factors[at..]), n)
+}
+
 // The theorem
 
 // If q is a prime that doesn't divide k, then taking q's out of a multiple of k leaves one.
@@ -130,7 +251,7 @@ proof fn has_no_divisor(step: Step, d: Int) {
   }
 }
 
-pub proof fn pocklington_theorem(step: Step) {
+proof fn pocklington_theorem(step: Step) {
   require has_prime_factors(step), meets_conditions(step)
   claim is_prime(step.number.value())
   prove every d in 2..step.number.value() { step.number.value() % d != 0 } by {
