@@ -39,10 +39,32 @@ pub Fault is Shown {
   fn text(self) -> Text { "faulty at line {@line_number}: {@problem.message()}" }
 }
 
+// Says that the number is 2, or has a step among these lines.
+spec fn is_covered(number: Nat, lines: [Line]) -> Bool {
+  number == two or any line in lines { line is :step(step) and step.number == number }
+}
+
+spec fn is_sound(line: Line, above: [Line]) -> Bool {
+  :step(step) = line else return line is :blank
+  pocklington.meets_conditions(step)
+    and every factor in step.factors { is_covered(factor.prime, above) }
+}
+
+spec fn is_sound_up_to(lines: [Line], end: Int) -> Bool {
+  0 <= end <= lines.size and every index in 1..end { is_sound(lines[index], lines[..index]) }
+}
+
 // Returns what's wrong with a line under a `prime` heading, given the primes proved above it.
 fn step_problem(line: Line, proven: Set<Nat>) -> Problem? {
   proved require every prime in proven { is_prime(prime.value()) }
   claim if result is none and line is :step(step) { is_prime(step.number.value()) }
+  claim if line is :step(step) {
+    (result is none)
+      == (pocklington.meets_conditions(step)
+        and every factor in step.factors { proven.has(factor.prime) })
+  } else {
+    (result is none) == (line is :blank)
+  }
 
   if line is :blank { return none }
   :step(step) = line else return :not_a_step
@@ -54,12 +76,28 @@ fn step_problem(line: Line, proven: Set<Nat>) -> Problem? {
 }
 
 fn check_prime(number: Nat, lines: [Line]) {
+  proved require lines.size > 0 and lines[0] is :heading(_)
   claim if succeeds { is_prime(number.value()) }
+
+  // Every sound certificate passes, and otherwise the fault is at the first line that isn't sound.
+  claim succeeds == (is_sound_up_to(lines, lines.size) and is_covered(number, lines))
+  claim if fails Fault(fault) {
+    if fault.line_number == 1 {
+      is_sound_up_to(lines, lines.size)
+    } else {
+      is_sound_up_to(lines, fault.line_number - 1)
+        and 1 < fault.line_number <= lines.size
+        and not is_sound_up_to(lines, fault.line_number)
+    }
+  }
 
   var proven = Set<Nat>()
   proven.add(two)
   for index in 1..lines.size {
     invariant every prime in proven { is_prime(prime.value()) }
+
+    invariant every prime: Nat { proven.has(prime) == is_covered(prime, lines[..index]) }
+    invariant is_sound_up_to(lines, index)
 
     line = lines[index]
     if step_problem(line, proven) is some(problem) {
