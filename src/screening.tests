@@ -1,0 +1,40 @@
+import ./checker
+import ./helpers { is_prime_by_division, nat, small }
+
+fn is_exposed(number: Nat, evidence: Evidence?) -> Bool {
+  text = certificate.for_composite(number, evidence else return false)
+  checker.check(text) == :composite(number)
+}
+
+test "composites are exposed and primes aren't, on both sides of trial division's reach" {
+  start = each(2, 65_521 * 65_521 - 20, (1 << 32) - 20, 65_537 * 65_537 - 20)
+  for number in start..start + 60 {
+    expect is_exposed(small(number), find_evidence(small(number))) != is_prime_by_division(number)
+  }
+}
+
+test "composites that fool simpler tests are exposed" {
+  number = nat(
+    each(
+      "3825123056546413051",  // It passes the strong test for each prime base up to 31,
+      "3317044064679887385961981",  // and this does up to 41.
+      "147573952589676412927",  // 2^67 - 1
+      "340282366920938463463374607431768211457",  // 2^128 + 1
+      "1296198694153288947529",  // a Carmichael number with three 7-digit factors
+    )
+  )
+  expect is_exposed(number, find_evidence(number))
+}
+
+test "the strong test passes a prime for every base, and its evidence is always true" {
+  for number in 3..130 {
+    for base in 1..number {
+      evidence = strong_test(small(number), small(base))
+      expect evidence is none or is_exposed(small(number), evidence)
+    }
+  }
+}
+
+expect strong_test(small(561), small(2)) == :divisor(small(33))
+expect strong_test(small(2047), small(2)) is none
+expect strong_test(small(2047), small(3)) == :fermat(small(3))
