@@ -13,6 +13,8 @@ pub fn is_one(a: Nat) -> Bool { is_same(a, one) }
 
 pub fn minus(a: Nat, b: Nat) -> Nat { a.checked_sub(b) else panic("the difference is negative") }
 
+pub fn quotient(a: Nat, b: Nat) -> Nat { a.div_rem(b)?.quotient else panic("division by zero") }
+
 pub fn remainder(a: Nat, b: Nat) -> Nat { a.div_rem(b)?.remainder else panic("division by zero") }
 
 pub fn power_mod(base: Nat, exponent: Nat, modulus: Nat) -> Nat {

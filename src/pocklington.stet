@@ -120,14 +120,17 @@ fn first_unsettled(raised: Nat, factors: [Factor], number: Nat, origin: ProofOnl
 }
 
 pub fn find_flaw(step: Step) -> Flaw? {
-  proved require has_prime_factors(step)
+  require step.factors.all(factor => is_less(one, factor.prime))
 
   // It accepts exactly the steps that meet the theorem's conditions, and never one for a composite.
   claim (result is none) == meets_conditions(step)
-  claim if result is none { is_prime(step.number.value()) }
+  claim if result is none and has_prime_factors(step) { is_prime(step.number.value()) }
 
   proof product_splits(step.factors)
-  prove if meets_conditions(step) { is_prime(step.number.value()) } by { pocklington_theorem(step) }
+  prove if meets_conditions(step) and has_prime_factors(step) { is_prime(step.number.value()) } by {
+    pocklington_theorem(step)
+  }
+
   prove if meets_conditions(step) { repeats_of(step.factors) <= step.number.value() } by {
     prove step.rest.value() >= 1
     prove product(step.factors) <= step.number.value()

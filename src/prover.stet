@@ -1,0 +1,179 @@
+// Searches for a certificate. Nothing here is trusted: each verdict goes through the checker.
+import big { Nat }
+import ./arithmetic { is_less, minus, one, quotient, two }
+import ./batches
+import ./certificate { Evidence, Factor, Step, Verdict }
+import ./checker
+import ./factoring { Factoring }
+import ./number_theory { is_composite, is_prime }
+import ./pocklington
+import ./screening
+import ./small_primes
+
+pub type Outcome =
+  | prime(certificate: Text)
+  | composite(certificate: Text)
+  | unproven(unfactored: List<Nat>)  // The composites whose factors might have given a proof.
+
+// How many rounds of the strong test a number passes before it's called unproven.
+const thorough_rounds = 24
+const witnesses_at_a_time = 4
+const small_witnesses = 8
+
+fn product(factors: [Factor]) -> Nat {
+  var total = one
+  for factor in factors { total = total.mul(factor.prime.pow(factor.exponent)) }
+  total
+}
+
+// Returns factors that are enough for a step, or none if even all of them aren't. It leaves out the
+// largest primes that it can, since those have the longest proofs.
+fn choose_factors(take factors: List<Factor>, number: Nat) -> List<Factor>? {
+  var factored = product(factors)
+  if factors.is_empty() or not pocklington.is_enough(factored, number) { return none }
+  factors.sort_with((a, b) => is_less(a.prime, b.prime))
+  for at in reverse 0..factors.size {
+    without = quotient(factored, product(factors[at..at + 1]))
+    if factors.size > 1 and pocklington.is_enough(without, number) {
+      factored = without
+      _ = factors.remove(at)
+    }
+  }
+
+  factors
+}
+
+// Small witnesses keep a certificate short, so they come first. But for some primes, such as
+// k! + 1, no small number is a witness.
+fn candidate_witness(number: Nat, index: Int) -> Nat {
+  if index < small_witnesses or screening.is_small(number) {
+    Nat.from_u64(small_primes.for_trial[index])
+  } else {
+    screening.scattered_base(number, index)
+  }
+}
+
+// A prime has plenty of witnesses. A composite has none, and then this fails with the evidence.
+fn find_step(number: Nat, factors: List<Factor>) -> Step fails Evidence {
+  rest = quotient(minus(number, one), product(factors))
+  var from = 0
+  loop {
+    to = from + witnesses_at_a_time
+    found = batches.first_find(from, to, witnesses_at_a_time, index => {
+      step = Step { number, witness: candidate_witness(number, index), rest, factors }
+      if pocklington.find_flaw(step) is none { some(step) } else { none }
+    })
+
+    if found is some((_, step)) { return step }
+
+    // Once the small witnesses have failed, suspect the number too.
+    if from >= small_witnesses and screening.test_rounds(number, from, to) is some(evidence) {
+      fail evidence
+    }
+
+    from = to
+  }
+}
+
+type Search { steps: Map<Nat, Step> = Map(), stuck: Map<Nat, Factoring> = Map() }
+
+// Tries to add steps for a number that passed the screening, and for the factors that it rests on.
+fn Search.try_proof(edit self, number: Nat) -> Bool fails Evidence {
+  if number == two or @steps.has(number) { return true }
+  factoring = Factoring.new(minus(number, one))
+  var usable = copy factoring.factors
+  while choose_factors(usable, number) is some(chosen) {
+    if @first_unproven(chosen) is some(prime) {
+      usable.retain(factor => factor.prime != prime)
+    } else {
+      @steps[number] = find_step(number, chosen)
+      return true
+    }
+  }
+
+  @stuck[number] = factoring
+  false
+}
+
+fn Search.first_unproven(edit self, factors: [Factor]) -> Nat? {
+  // The largest is the likeliest to fail. One that turns out to be composite is just as useless.
+  for factor in reverse factors {
+    if not (@try_proof(factor.prime) catch _ { false }) { return factor.prime }
+  }
+
+  none
+}
+
+// Lists the steps that the number rests on, each just once. A factor is below its number, so in
+// rising order each step comes after those that it needs.
+fn Search.steps_for(self, number: Nat) -> List<Step> {
+  var needed = List<Step>(), seen = Set<Nat>(), waiting: List<Nat> = [number]
+  while waiting.pop() is some(prime) {
+    if prime == two or not seen.add(prime) { continue }
+    step = @steps.get(prime) else panic("a step is only added after those of its factors")
+    for factor in step.factors { waiting.push(factor.prime) }
+    needed.push(step)
+  }
+
+  needed.sort_with((a, b) => is_less(a.number, b.number))
+  needed
+}
+
+fn Search.unfactored(self) -> List<Nat> {
+  var numbers = List<Nat>()
+  for _, factoring in @stuck {
+    for composite in factoring.composites { numbers.push_unique(composite) }
+  }
+
+  numbers
+}
+
+// Fails with the evidence if the number is composite.
+fn look_for_proof(number: Nat) -> Outcome fails Evidence {
+  if screening.find_evidence(number) is some(evidence) { fail evidence }
+  var search = Search {}
+  if search.try_proof(number) {
+    return :prime(certificate.for_prime(number, search.steps_for(number)))
+  }
+
+  if screening.test_rounds(number, screening.quick_rounds, thorough_rounds) is some(evidence) {
+    fail evidence
+  }
+
+  :unproven(search.unfactored())
+}
+
+fn confirm(text: Str, expected: Verdict) {
+  claim checker.check(text) == expected
+
+  verdict = checker.check(text) catch fault {
+    panic("the search made a certificate that's {fault}")
+  }
+
+  if verdict != expected { panic("the search made a certificate for another number") }
+}
+
+pub fn decide(number: Nat) -> Outcome {
+  require is_less(one, number)
+
+  // A verdict comes with a certificate for this very number, whose text the checker accepts.
+  claim if result is :prime(text) {
+    checker.check(text) == :prime(number) and is_prime(number.value())
+  }
+
+  claim if result is :composite(text) {
+    checker.check(text) == :composite(number) and is_composite(number.value())
+  }
+
+  outcome = look_for_proof(number) catch evidence {
+    :composite(certificate.for_composite(number, evidence))
+  }
+
+  match outcome {
+    :prime(text) => confirm(text, :prime(number))
+    :composite(text) => confirm(text, :composite(number))
+    :unproven(_) => {}
+  }
+
+  outcome
+}
