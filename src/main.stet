@@ -1,12 +1,17 @@
 // The command line. Only this module reads or writes anything.
+import big { Nat }
 import cli
 import io
 import system
+import ./arithmetic { is_less, one }
 import ./certificate { Verdict }
 import ./checker
+import ./prover
 
 // Proves numbers prime with Pocklington certificates, and checks such certificates.
 type Command =
+  // prove a number prime or composite; with none, read it from standard input
+  | prove(number: Text?)
   | check(file: cli.FileOrDash?)  // check a certificate, from a file or standard input
 
 Command is cli.Cli
@@ -16,10 +21,41 @@ table Status | exit_code: u8 {
   prime      | 0
   composite  | 1
   trouble    | 2
+  unproven   | 3
   faulty     | 4
 }
 
 data Report { status: Status, text: Text }
+
+type BadInput { message: Text }
+
+BadInput is Shown {
+  fn text(self) -> Text { @message }
+}
+
+fn read_number(text: Str, what: Str) -> Nat {
+  certificate.parse_number(text.trim())
+    else fail BadInput { message: "{what} has to be a whole number, in decimal digits" }
+}
+
+fn unproven_text(number: Nat, unfactored: [Nat]) -> Text {
+  var text = "unproven {number}\n"
+  for composite in unfactored { text.add("unfactored {composite}\n") }
+  text
+}
+
+fn prove_report(digits: Str) -> Report {
+  number = read_number(digits, "the number")
+  if not is_less(one, number) {
+    fail BadInput { message: "{number} is neither prime nor composite" }
+  }
+
+  match prover.decide(number) {
+    :prime(text) => Report { status: :prime, text }
+    :composite(text) => Report { status: :composite, text }
+    :unproven(unfactored) => Report { status: :unproven, text: unproven_text(number, unfactored) }
+  }
+}
 
 fn status_of(verdict: Verdict) -> Status {
   if verdict is :prime(_) { :prime } else { :composite }
@@ -35,6 +71,7 @@ fn read_text(path: Path?) -> Text { io.reader_or_stdin(path).read_all().utf8_los
 
 fn run(command: Command) -> Report {
   match command {
+    :prove(number) => prove_report(number else read_text(none))
     :check(file) => check_report(read_text(file?.path()))
   }
 }

@@ -7,6 +7,36 @@ fn with_tool(scene: fn()) {
   scenarios.run(main, autostart: false, files: [("13.txt", thirteen)], scene)
 }
 
+test "prove gives each verdict its own exit code" with scenarios {
+  with_tool(() => {
+    expect run_command("prove 13") == CommandResult { stdout: thirteen }
+    expect run_command("prove", input: " 013\r\n") == CommandResult { stdout: thirteen }
+    expect run_command("prove 15")
+      == CommandResult { exit_code: 1, stdout: "composite 15\ndivisor 3\n" }
+    expect run_command("prove 20001442004147") == CommandResult {
+      exit_code: 3,
+      stdout: "unproven 20001442004147\nunfactored 10000721002073\n",
+    }
+  })
+}
+
+test "prove refuses what isn't a number above 1" with scenarios {
+  with_tool(() => {
+    for number in ["0", "1"] {
+      expect run_command("prove {number}") == CommandResult {
+        exit_code: 2,
+        stderr: "pocklington: {number} is neither prime nor composite\n",
+      }
+    }
+
+    not_a_number = "pocklington: the number has to be a whole number, in decimal digits\n"
+    for text in ["", "-7", "7 11", "1e9", "seven"] {
+      expect run_command("prove", input: text)
+        == CommandResult { exit_code: 2, stderr: not_a_number }
+    }
+  })
+}
+
 test "check reads a file or standard input" with scenarios {
   with_tool(() => {
     expect run_command("check 13.txt") == CommandResult { stdout: "prime 13\n" }

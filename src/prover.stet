@@ -82,7 +82,7 @@ fn Search.try_proof(edit self, number: Nat) -> Bool fails Evidence {
   if number == two or @steps.has(number) { return true }
   factoring = Factoring.new(minus(number, one))
   var usable = copy factoring.factors
-  while choose_factors(usable, number) is some(chosen) {
+  while choose_factors(copy usable, number) is some(chosen) {
     if @first_unproven(chosen) is some(prime) {
       usable.retain(factor => factor.prime != prime)
     } else {
