@@ -43,3 +43,19 @@ pub fn remainder(number: Nat, divisor: u64) -> u64 {
   for limb in reverse number.limbs { left = left.div_wide(limb, divisor).1 }
   left
 }
+
+// Returns the x in `0..modulus` for which number * x is 1 modulo `modulus`, if there is one.
+pub fn inverse(number: u32, modulus: u32) -> u32? {
+  require modulus > 1
+
+  // Each remainder is `number` times its multiplier, modulo `modulus`.
+  var larger = modulus, smaller = number % modulus, larger_multiplier = 0, smaller_multiplier = 1
+  while smaller != 0 {
+    times = Int(larger / smaller)
+    (larger, smaller) = (smaller, larger % smaller)
+    (larger_multiplier, smaller_multiplier) =
+      (smaller_multiplier, larger_multiplier - times * smaller_multiplier)
+  }
+
+  if larger == 1 { u32(larger_multiplier.floor_mod(modulus)) } else { none }
+}

@@ -22,3 +22,9 @@ test "remainder agrees with long division" (number: Nat, divisor: u64) {
   expect number.div_rem(Nat.from_u64(divisor))?.remainder
     == Nat.from_u64(remainder(number, divisor))
 }
+
+test "a number has an inverse exactly when it shares no divisor" (number: u32, modulus: u32) {
+  if modulus < 2 { return }
+  expect inverse(number, modulus).map(x => u64(x) * u64(number) % u64(modulus))
+    == if Int(number).gcd(modulus) == 1 { some(u64(1)) } else { none }
+}

@@ -1,0 +1,75 @@
+// How hard to look for a factor, and the tables that all the curves of one level share.
+import big { Nat }
+import ./arithmetic { one }
+import ./small_primes
+
+// A curve finds the prime p if its order modulo p is made of prime powers up to `bound`, and at
+// most one more prime, up to `second_stage_ratio` times that.
+pub data Level { digits: Int, bound: Int, curves: Int, stride: Int }
+  where stride % 4 == 2, stride / 2 <= bound
+
+const second_stage_ratio = 100
+
+// A level's curves find most factors of its number of digits. The stride is the second stage's
+// giant step. It has many small divisors, and is near the square root of the distance to cover.
+pub const levels = [
+  Level { digits: 10, bound: 200, curves: 32, stride: 210 },
+  Level { digits: 15, bound: 2_000, curves: 32, stride: 1_050 },
+  Level { digits: 20, bound: 11_000, curves: 96, stride: 2_310 },
+  Level { digits: 25, bound: 50_000, curves: 304, stride: 6_930 },
+  Level { digits: 30, bound: 250_000, curves: 704, stride: 11_550 },
+  Level { digits: 35, bound: 1_000_000, curves: 1_808, stride: 30_030 },
+  Level { digits: 40, bound: 3_000_000, curves: 5_104, stride: 30_030 },
+]
+
+// Each prime of the second stage is a multiple of the stride, plus or minus one of the offsets.
+pub data Plan {
+  multiplier: Nat,  // the product of the prime powers up to the bound
+  stride: Int,
+  offsets: List<Int>,
+  // Item g lists the positions in `offsets` that give a prime with g + 1 strides.
+  pairs: List<List<u16>>,
+}
+
+// Multiplies in halves, so that the long multiplications are few.
+fn product(words: [u64]) -> Nat {
+  match words {
+    [] => one
+    [word] => Nat.from_u64(word)
+    else => product(words[..words.size / 2]).mul(product(words[words.size / 2..]))
+  }
+}
+
+fn highest_power(prime: Int, bound: Int) -> u64 {
+  var power = prime
+  while power * prime <= bound { power *= prime }
+  u64(power)
+}
+
+pub fn Plan.new(level: Level) -> Plan {
+  stride = level.stride
+  second_bound = level.bound * second_stage_ratio
+  primes = small_primes.below(second_bound + 1)
+  first_stage = primes.partition_point(prime => prime <= level.bound)
+
+  var offsets = List<Int>(), position = List.filled(stride / 2, u16(0))
+  for offset in 1..stride / 2 {
+    if offset.gcd(stride) == 1 {
+      position[offset] = u16(offsets.size)
+      offsets.push(offset)
+    }
+  }
+
+  // One multiplication serves the primes on both sides of a multiple, so an offset is listed once.
+  var pairs = List.filled((second_bound + stride / 2) / stride, List<u16>())
+  var last_strides = List.filled(stride / 2, 0)
+  for prime in primes[first_stage..] {
+    strides = (Int(prime) + stride / 2) / stride
+    offset = (Int(prime) - strides * stride).abs()
+    if last_strides[offset] != strides { pairs[strides - 1].push(position[offset]) }
+    last_strides[offset] = strides
+  }
+
+  powers = primes[..first_stage].map(prime => highest_power(prime, level.bound))
+  Plan { multiplier: product(powers), stride, offsets, pairs }
+}
