@@ -22,6 +22,12 @@ pub const levels = [
   Level { digits: 40, bound: 3_000_000, curves: 5_104, stride: 30_030 },
 ]
 
+// How many of the levels to use. With none, there's only trial division.
+pub type Effort = Int where 0 <= it <= 7
+
+// Curves are numbered through all the levels, so that none is tried twice.
+pub fn curves_up_to(effort: Effort) -> Int { levels[..effort].sum(level => level.curves) }
+
 // Each prime of the second stage is a multiple of the stride, plus or minus one of the offsets.
 pub data Plan {
   multiplier: Nat,  // the product of the prime powers up to the bound
@@ -72,4 +78,14 @@ pub fn Plan.new(level: Level) -> Plan {
 
   powers = primes[..first_stage].map(prime => highest_power(prime, level.bound))
   Plan { multiplier: product(powers), stride, offsets, pairs }
+}
+
+// The plans of the levels, each made when it's first needed.
+pub type Plans { made: List<Plan> = [] }
+
+pub fn Plans.new() -> Plans { Plans {} }
+
+pub fn Plans.get(edit self, level: Int) -> edit Plan {
+  while @made.size <= level { @made.push(Plan.new(levels[@made.size])) }
+  @made[level]
 }

@@ -1,15 +1,22 @@
 // A factorization that's partly done.
 import big { Nat }
-import ./arithmetic { is_less, is_one, one }
+import ./arithmetic { is_less, is_one, one, quotient, remainder }
+import ./batches
 import ./certificate { Factor }
+import ./curve_plan { Effort, Plans }
+import ./curves
 import ./screening
 import ./small_primes
+
+const curves_at_a_time = 16
+
+pub data Part { number: Nat, curves_tried: Int = 0 }
 
 pub type Factoring {
   whole: Nat,
   // These only passed the screening, so the large ones still have to be proved prime.
   pub readonly factors: List<Factor> = [],
-  pub readonly composites: List<Nat> = [],
+  pub readonly composites: List<Part> = [],
 }
 
 // Divides by `divisor` as often as it goes, and returns how often that was.
@@ -38,18 +45,65 @@ pub fn Factoring.new(whole: Nat) -> Factoring {
     }
   }
 
-  factoring.add_part(left)
+  factoring.add_parts([Part { number: left }])
   factoring
 }
 
-// Files a divisor of the whole, which trial division can't split, as a prime or a composite.
-fn Factoring.add_part(edit self, part: Nat) {
-  if is_one(part) { return }
-  if screening.test_rounds(part, 0, screening.quick_rounds) is not none {
-    @composites.push(part)
-    return
+// Files divisors of the whole, which trial division can't split, as primes or composites.
+fn Factoring.add_parts(edit self, take waiting: List<Part>) {
+  while waiting.pop() is some(part) {
+    var number = part.number
+    for factor in @factors { _ = divide_out(edit number, factor.prime) }
+    if is_one(number) { continue }
+    if screening.test_rounds(number, 0, screening.quick_rounds) is not none {
+      @composites.push(Part { ..part, number })
+      continue
+    }
+
+    var left = copy @whole
+    @factors.push(Factor { prime: number, exponent: divide_out(edit left, number) })
+
+    // The new prime may divide a composite that's already filed.
+    for at in reverse 0..@composites.size {
+      if remainder(@composites[at].number, number).is_zero() {
+        waiting.push(@composites.remove(at))
+      }
+    }
+  }
+}
+
+// Replaces a composite with a divisor of it, and what that leaves. The divisor starts the curves
+// again, since a curve can find several small primes at once, and it takes weaker ones to part
+// them.
+fn Factoring.split(edit self, at: Int, divisor: Nat) {
+  part = @composites.remove(at)
+  @add_parts([Part { ..part, number: quotient(part.number, divisor) }, Part { number: divisor }])
+}
+
+// Runs curves until a composite splits. Returns false once the effort is used up on them all.
+pub fn Factoring.split_one(edit self, effort: Effort, edit plans: Plans) -> Bool {
+  for level in 0..effort {
+    end = curve_plan.curves_up_to(level + 1)
+    for at in 0..@composites.size {
+      edit part = @composites[at]
+      if part.curves_tried >= end { continue }
+      plan = plans.get(level)
+      number = part.number
+      found = batches.first_find(
+        part.curves_tried,
+        end,
+        curves_at_a_time,
+        index => curves.find_divisor(number, index, plan),
+      )
+      if found is some((index, divisor)) {
+        part.curves_tried = index + 1
+        @split(at, divisor)
+        return true
+      }
+
+      part.curves_tried = end
+    }
   }
 
-  var left = copy @whole
-  @factors.push(Factor { prime: part, exponent: divide_out(edit left, part) })
+  false
 }

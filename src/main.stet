@@ -6,15 +6,20 @@ import system
 import ./arithmetic { is_less, one }
 import ./certificate { Verdict }
 import ./checker
+import ./curve_plan { Effort }
 import ./prover
 
 // Proves numbers prime with Pocklington certificates, and checks such certificates.
 type Command =
-  // prove a number prime or composite; with none, read it from standard input
-  | prove(number: Text?)
+  | prove(number: Text?, Prove)   // settle a number, from the command line or standard input
   | check(file: cli.FileOrDash?)  // check a certificate, from a file or standard input
 
+data Prove {
+  effort: Effort?,  // how hard to factor; by default up to 4, and less for long numbers
+}
+
 Command is cli.Cli
+Prove is cli.Cli { effort as "--effort LEVEL" }
 
 // 0 always means a prime, so a script can rely on it.
 table Status | exit_code: u8 {
@@ -38,22 +43,26 @@ fn read_number(text: Str, what: Str) -> Nat {
     else fail BadInput { message: "{what} has to be a whole number, in decimal digits" }
 }
 
-fn unproven_text(number: Nat, unfactored: [Nat]) -> Text {
-  var text = "unproven {number}\n"
+fn unproven_text(number: Nat, effort: Effort, unfactored: [Nat]) -> Text {
+  var text = "unproven {number}\neffort {effort}\n"
   for composite in unfactored { text.add("unfactored {composite}\n") }
   text
 }
 
-fn prove_report(digits: Str) -> Report {
+fn prove_report(digits: Str, options: Prove) -> Report {
   number = read_number(digits, "the number")
   if not is_less(one, number) {
     fail BadInput { message: "{number} is neither prime nor composite" }
   }
 
-  match prover.decide(number) {
+  effort = options.effort else prover.default_effort(number)
+  match prover.decide(number, effort) {
     :prime(text) => Report { status: :prime, text }
     :composite(text) => Report { status: :composite, text }
-    :unproven(unfactored) => Report { status: :unproven, text: unproven_text(number, unfactored) }
+    :unproven(unfactored) => Report {
+      status: :unproven,
+      text: unproven_text(number, effort, unfactored),
+    }
   }
 }
 
@@ -71,7 +80,7 @@ fn read_text(path: Path?) -> Text { io.reader_or_stdin(path).read_all().utf8_los
 
 fn run(command: Command) -> Report {
   match command {
-    :prove(number) => prove_report(number else read_text(none))
+    :prove(number, options) => prove_report(number else read_text(none), options)
     :check(file) => check_report(read_text(file?.path()))
   }
 }

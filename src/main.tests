@@ -13,10 +13,18 @@ test "prove gives each verdict its own exit code" with scenarios {
     expect run_command("prove", input: " 013\r\n") == CommandResult { stdout: thirteen }
     expect run_command("prove 15")
       == CommandResult { exit_code: 1, stdout: "composite 15\ndivisor 3\n" }
-    expect run_command("prove 20001442004147") == CommandResult {
+    expect run_command("prove 20001442004147 --effort 0") == CommandResult {
       exit_code: 3,
-      stdout: "unproven 20001442004147\nunfactored 10000721002073\n",
+      stdout: "unproven 20001442004147\neffort 0\nunfactored 10000721002073\n",
     }
+  })
+}
+
+test "the default effort goes beyond trial division, and the most is 7" with scenarios {
+  with_tool(() => {
+    expect run_command("prove 20001442004147").exit_code == 0
+    expect run_command("prove 13 --effort 7") == CommandResult { stdout: thirteen }
+    expect run_command("prove 13 --effort 8").exit_code == 2
   })
 }
 

@@ -4,6 +4,7 @@ import ./arithmetic { is_less, minus, one, quotient, two }
 import ./batches
 import ./certificate { Evidence, Factor, Step, Verdict }
 import ./checker
+import ./curve_plan { Effort, Plans }
 import ./factoring { Factoring }
 import ./number_theory { is_composite, is_prime }
 import ./pocklington
@@ -75,30 +76,42 @@ fn find_step(number: Nat, factors: List<Factor>) -> Step fails Evidence {
   }
 }
 
-type Search { steps: Map<Nat, Step> = Map(), stuck: Map<Nat, Factoring> = Map() }
+// The work so far on a number that has no step yet.
+data Attempt { factoring: Factoring, failed_at: Effort }
+
+type Search {
+  steps: Map<Nat, Step> = Map(),
+  stuck: Map<Nat, Attempt> = Map(),
+  plans: Plans = Plans.new(),
+}
 
 // Tries to add steps for a number that passed the screening, and for the factors that it rests on.
-fn Search.try_proof(edit self, number: Nat) -> Bool fails Evidence {
+fn Search.try_proof(edit self, number: Nat, effort: Effort) -> Bool fails Evidence {
   if number == two or @steps.has(number) { return true }
-  factoring = Factoring.new(minus(number, one))
-  var usable = copy factoring.factors
-  while choose_factors(copy usable, number) is some(chosen) {
-    if @first_unproven(chosen) is some(prime) {
-      usable.retain(factor => factor.prime != prime)
+  if @stuck.get(number) is some(attempt) and attempt.failed_at >= effort { return false }
+  var factoring = @stuck.swap_remove(number)?.factoring else Factoring.new(minus(number, one))
+  var unproven = Set<Nat>()
+  loop {
+    usable = factoring.factors.filter(factor => not unproven.has(factor.prime))
+    chosen = choose_factors(usable, number) else {
+      if factoring.split_one(effort, edit @plans) { continue }
+      @stuck[number] = Attempt { factoring, failed_at: effort }
+      return false
+    }
+
+    if @first_unproven(chosen, effort) is some(prime) {
+      unproven.add(prime)
     } else {
       @steps[number] = find_step(number, chosen)
       return true
     }
   }
-
-  @stuck[number] = factoring
-  false
 }
 
-fn Search.first_unproven(edit self, factors: [Factor]) -> Nat? {
+fn Search.first_unproven(edit self, factors: [Factor], effort: Effort) -> Nat? {
   // The largest is the likeliest to fail. One that turns out to be composite is just as useless.
   for factor in reverse factors {
-    if not (@try_proof(factor.prime) catch _ { false }) { return factor.prime }
+    if not (@try_proof(factor.prime, effort) catch _ { false }) { return factor.prime }
   }
 
   none
@@ -121,19 +134,23 @@ fn Search.steps_for(self, number: Nat) -> List<Step> {
 
 fn Search.unfactored(self) -> List<Nat> {
   var numbers = List<Nat>()
-  for _, factoring in @stuck {
-    for composite in factoring.composites { numbers.push_unique(composite) }
+  for _, attempt in @stuck {
+    for part in attempt.factoring.composites { numbers.push_unique(part.number) }
   }
 
   numbers
 }
 
 // Fails with the evidence if the number is composite.
-fn look_for_proof(number: Nat) -> Outcome fails Evidence {
+fn look_for_proof(number: Nat, most_effort: Effort) -> Outcome fails Evidence {
   if screening.find_evidence(number) is some(evidence) { fail evidence }
+
+  // The whole tree gets each level in turn, so a hard branch can't hold up an easy way round it.
   var search = Search {}
-  if search.try_proof(number) {
-    return :prime(certificate.for_prime(number, search.steps_for(number)))
+  for effort in 0..=most_effort {
+    if search.try_proof(number, effort) {
+      return :prime(certificate.for_prime(number, search.steps_for(number)))
+    }
   }
 
   if screening.test_rounds(number, screening.quick_rounds, thorough_rounds) is some(evidence) {
@@ -153,7 +170,17 @@ fn confirm(text: Str, expected: Verdict) {
   if verdict != expected { panic("the search made a certificate for another number") }
 }
 
-pub fn decide(number: Nat) -> Outcome {
+// Longer numbers get less, so that an unproven verdict comes in about a minute or less.
+pub fn default_effort(number: Nat) -> Effort {
+  match number.bit_length() {
+    0..=1_200 => 4
+    1_201..=3_500 => 3
+    3_501..=10_000 => 2
+    else => 1
+  }
+}
+
+pub fn decide(number: Nat, effort: Effort) -> Outcome {
   require is_less(one, number)
 
   // A verdict comes with a certificate for this very number, whose text the checker accepts.
@@ -165,7 +192,7 @@ pub fn decide(number: Nat) -> Outcome {
     checker.check(text) == :composite(number) and is_composite(number.value())
   }
 
-  outcome = look_for_proof(number) catch evidence {
+  outcome = look_for_proof(number, effort) catch evidence {
     :composite(certificate.for_composite(number, evidence))
   }
 

@@ -3,7 +3,7 @@ import ./helpers { is_prime_by_division, nat, small }
 test "every small number gets the right verdict" {
   start = each(2, 65_500, (1 << 32) - 100)
   for number in start..start + 200 {
-    match decide(small(number)) {
+    match decide(small(number), 0) {
       :prime(_) => expect is_prime_by_division(number)
       :composite(_) => expect not is_prime_by_division(number)
       :unproven(_) => panic("{number} is unproven")
@@ -11,18 +11,18 @@ test "every small number gets the right verdict" {
   }
 }
 
-expect decide(two) == :prime("prime 2\n")
-expect decide(small(3)) == :prime("prime 3\nstep 3 witness 2 rest 1 factors 2\n")
-expect decide(small(561)) == :composite("composite 561\ndivisor 3\n")
+expect decide(two, 0) == :prime("prime 2\n")
+expect decide(small(3), 0) == :prime("prime 3\nstep 3 witness 2 rest 1 factors 2\n")
+expect decide(small(561), 0) == :composite("composite 561\ndivisor 3\n")
 
 test "a certificate leaves out the factors that it doesn't need" {
   // 1179649 - 1 is 2^17 * 3^2.
-  expect decide(small(1_179_649))
+  expect decide(small(1_179_649), 0)
     == :prime("prime 1179649\nstep 1179649 witness 19 rest 9 factors 2^17\n")
 }
 
 test "a prime that no small number is a witness for" {
-  expect decide(nat("10888869450418352160768000001")) is :prime(_)  // 27! + 1
+  expect decide(nat("10888869450418352160768000001"), 0) is :prime(_)  // 27! + 1
 }
 
 test "a composite that gets past the screening is exposed by the search for a witness" {
@@ -32,6 +32,12 @@ test "a composite that gets past the screening is exposed by the search for a wi
   )
 }
 
-test "a prime is unproven if too little of the number below it is factored" {
-  expect decide(small(2 * 1_000_003 * 10_000_691 + 1)) == :unproven([small(1_000_003 * 10_000_691)])
+test "a prime is unproven until the effort is enough" {
+  expect decide(small(2 * 1_000_003 * 10_000_691 + 1), 0)
+    == :unproven([small(1_000_003 * 10_000_691)])
+  expect decide(small(2 * 1_000_003 * 10_000_691 + 1), 1) is :prime(_)
+}
+
+test "what's unfactored further down the tree is reported" {
+  expect decide(small(50 * 20_001_442_004_147 + 1), 0) == :unproven([small(1_000_003 * 10_000_691)])
 }
