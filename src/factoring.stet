@@ -5,6 +5,7 @@ import ./batches
 import ./certificate { Factor }
 import ./curve_plan { Effort, Plans }
 import ./curves
+import ./roots
 import ./screening
 import ./small_primes
 
@@ -56,7 +57,12 @@ fn Factoring.add_parts(edit self, take waiting: List<Part>) {
     for factor in @factors { _ = divide_out(edit number, factor.prime) }
     if is_one(number) { continue }
     if screening.test_rounds(number, 0, screening.quick_rounds) is not none {
-      @composites.push(Part { ..part, number })
+      if roots.base_of_power(number) is some(base) {
+        waiting.push(Part { ..part, number: base })
+      } else {
+        @composites.push(Part { ..part, number })
+      }
+
       continue
     }
 
