@@ -33,8 +33,8 @@ fn divide_out(edit number: Nat, divisor: Nat) -> Int {
   count
 }
 
-// Starts with trial division.
-pub fn Factoring.new(whole: Nat) -> Factoring {
+// Starts with trial division and the hints, which are any numbers that may share a divisor with it.
+pub fn Factoring.new(whole: Nat, hints: [Nat] = []) -> Factoring {
   require not whole.is_zero()
 
   var factoring = Factoring { whole }, left = whole
@@ -47,6 +47,7 @@ pub fn Factoring.new(whole: Nat) -> Factoring {
   }
 
   factoring.add_parts([Part { number: left }])
+  while factoring.split_by_hint(hints) {}
   factoring
 }
 
@@ -84,6 +85,20 @@ fn Factoring.add_parts(edit self, take waiting: List<Part>) {
 fn Factoring.split(edit self, at: Int, divisor: Nat) {
   part = @composites.remove(at)
   @add_parts([Part { ..part, number: quotient(part.number, divisor) }, Part { number: divisor }])
+}
+
+fn Factoring.split_by_hint(edit self, hints: [Nat]) -> Bool {
+  for at in 0..@composites.size {
+    for hint in hints {
+      divisor = hint.gcd(@composites[at].number)
+      if not is_one(divisor) and divisor != @composites[at].number {
+        @split(at, divisor)
+        return true
+      }
+    }
+  }
+
+  false
 }
 
 // Runs curves until a composite splits. Returns false once the effort is used up on them all.

@@ -37,3 +37,37 @@ test "more effort finds larger factors" {
   expect factored(whole, 0).summary() == " | {whole}"
   expect factored(whole, 2).summary() == "100000000003 100000000000643 | "
 }
+
+// Few primes, so that the hints and the whole often share some.
+table Prime | value: Int {
+  a         | 65_537
+  b         | 1_000_003
+  c         | 1_000_000_007
+  d         | 100_000_000_003
+}
+
+fn product_of(primes: [Prime]) -> Nat {
+  var total = one
+  for prime in primes { total = total.mul(small(prime.value)) }
+  total
+}
+
+test "whatever the hints, a prime is found once and whole, or is still in a composite" (
+  primes: [Prime; 6],
+  hints: [[Prime; 2]; 3],
+  count: u8,
+) {
+  factoring = Factoring.new(product_of(primes), hints[..count % 4].map(hint => product_of(hint)))
+  for prime in Prime.all {
+    times = primes.count(other => other == prime)
+    found = factoring.factors.filter(factor => factor.prime == small(prime.value))
+    is_left = factoring.composites.any(part => remainder(part.number, small(prime.value)).is_zero())
+    expect found.map(factor => Int(factor.exponent))
+      == if is_left or times == 0 { [] } else { [times] }
+  }
+}
+
+test "useless hints change nothing" {
+  whole = product_of([:a, :b])
+  expect Factoring.new(whole, [small(0), one, small(77), whole]).summary() == " | {whole}"
+}

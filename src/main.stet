@@ -15,11 +15,12 @@ type Command =
   | check(file: cli.FileOrDash?)  // check a certificate, from a file or standard input
 
 data Prove {
-  effort: Effort?,  // how hard to factor; by default up to 4, and less for long numbers
+  effort: Effort?,    // how hard to factor; by default up to 4, and less for long numbers
+  hints: List<Text>,  // a known factor of the number less 1, or of any that the proof needs
 }
 
 Command is cli.Cli
-Prove is cli.Cli { effort as "--effort LEVEL" }
+Prove is cli.Cli { effort as "--effort LEVEL", hints as "--hint FACTOR" }
 
 // 0 always means a prime, so a script can rely on it.
 table Status | exit_code: u8 {
@@ -56,7 +57,8 @@ fn prove_report(digits: Str, options: Prove) -> Report {
   }
 
   effort = options.effort else prover.default_effort(number)
-  match prover.decide(number, effort) {
+  hints = options.hints.map(hint => read_number(hint, "a hint"))
+  match prover.decide(number, effort, hints) {
     :prime(text) => Report { status: :prime, text }
     :composite(text) => Report { status: :composite, text }
     :unproven(unfactored) => Report {

@@ -28,6 +28,17 @@ test "the default effort goes beyond trial division, and the most is 7" with sce
   })
 }
 
+test "a hint can stand in for effort, and a false one does no harm" with scenarios {
+  with_tool(() => {
+    expect run_command("prove 20001442004147 --effort 0 --hint 12 --hint 1000003").exit_code == 0
+    expect run_command("prove 20001442004147 --effort 0 --hint 1000033").exit_code == 3
+    expect run_command("prove 13 --hint x") == CommandResult {
+      exit_code: 2,
+      stderr: "pocklington: a hint has to be a whole number, in decimal digits\n",
+    }
+  })
+}
+
 test "prove refuses what isn't a number above 1" with scenarios {
   with_tool(() => {
     for number in ["0", "1"] {

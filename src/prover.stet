@@ -80,6 +80,7 @@ fn find_step(number: Nat, factors: List<Factor>) -> Step fails Evidence {
 data Attempt { factoring: Factoring, failed_at: Effort }
 
 type Search {
+  hints: List<Nat>,
   steps: Map<Nat, Step> = Map(),
   stuck: Map<Nat, Attempt> = Map(),
   plans: Plans = Plans.new(),
@@ -89,7 +90,8 @@ type Search {
 fn Search.try_proof(edit self, number: Nat, effort: Effort) -> Bool fails Evidence {
   if number == two or @steps.has(number) { return true }
   if @stuck.get(number) is some(attempt) and attempt.failed_at >= effort { return false }
-  var factoring = @stuck.swap_remove(number)?.factoring else Factoring.new(minus(number, one))
+  var factoring =
+    @stuck.swap_remove(number)?.factoring else Factoring.new(minus(number, one), @hints)
   var unproven = Set<Nat>()
   loop {
     usable = factoring.factors.filter(factor => not unproven.has(factor.prime))
@@ -142,11 +144,11 @@ fn Search.unfactored(self) -> List<Nat> {
 }
 
 // Fails with the evidence if the number is composite.
-fn look_for_proof(number: Nat, most_effort: Effort) -> Outcome fails Evidence {
+fn look_for_proof(number: Nat, most_effort: Effort, hints: [Nat]) -> Outcome fails Evidence {
   if screening.find_evidence(number) is some(evidence) { fail evidence }
 
   // The whole tree gets each level in turn, so a hard branch can't hold up an easy way round it.
-  var search = Search {}
+  var search = Search { hints }
   for effort in 0..=most_effort {
     if search.try_proof(number, effort) {
       return :prime(certificate.for_prime(number, search.steps_for(number)))
@@ -180,7 +182,7 @@ pub fn default_effort(number: Nat) -> Effort {
   }
 }
 
-pub fn decide(number: Nat, effort: Effort) -> Outcome {
+pub fn decide(number: Nat, effort: Effort, hints: [Nat] = []) -> Outcome {
   require is_less(one, number)
 
   // A verdict comes with a certificate for this very number, whose text the checker accepts.
@@ -192,7 +194,7 @@ pub fn decide(number: Nat, effort: Effort) -> Outcome {
     checker.check(text) == :composite(number) and is_composite(number.value())
   }
 
-  outcome = look_for_proof(number, effort) catch evidence {
+  outcome = look_for_proof(number, effort, hints) catch evidence {
     :composite(certificate.for_composite(number, evidence))
   }
 

@@ -41,3 +41,10 @@ test "a prime is unproven until the effort is enough" {
 test "what's unfactored further down the tree is reported" {
   expect decide(small(50 * 20_001_442_004_147 + 1), 0) == :unproven([small(1_000_003 * 10_000_691)])
 }
+
+test "a factor that can't be proved is passed over for one that can" {
+  hard = small(20_001_442_004_147)
+  easy = small(100_000_000_032_277)
+  :prime(text) = decide(hard.mul(easy).shl(27).add(one), 0, [hard]) else panic("it's unproven")
+  expect text.contains("step {easy} ") and not text.contains("step {hard} ")
+}
