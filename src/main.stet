@@ -7,11 +7,13 @@ import ./arithmetic { is_less, one }
 import ./certificate { Verdict }
 import ./checker
 import ./curve_plan { Effort }
+import ./generator
 import ./prover
 
 // Proves numbers prime with Pocklington certificates, and checks such certificates.
 type Command =
   | prove(number: Text?, Prove)   // settle a number, from the command line or standard input
+  | generate(Generate)            // build a new prime, and print its certificate
   | check(file: cli.FileOrDash?)  // check a certificate, from a file or standard input
 
 data Prove {
@@ -19,7 +21,14 @@ data Prove {
   hints: List<Text>,  // a known factor of the number less 1, or of any that the proof needs
 }
 
+data Generate {
+  digits: generator.DigitCount?,  // its length in decimal digits
+  bits: generator.BitCount?,      // its length in bits
+  seed: u64?,                     // the same seed gives the same prime
+}
+
 Command is cli.Cli
+Generate is cli.Cli
 Prove is cli.Cli { effort as "--effort LEVEL", hints as "--hint FACTOR" }
 
 // 0 always means a prime, so a script can rely on it.
@@ -68,6 +77,17 @@ fn prove_report(digits: Str, options: Prove) -> Report {
   }
 }
 
+fn generate_report(options: Generate) -> Report {
+  length: generator.Length = match (options.digits, options.bits) {
+    (some(count), none) => :digits(count)
+    (none, some(count)) => :bits(count)
+    else => fail BadInput { message: "give either --digits or --bits" }
+  }
+
+  seed = options.seed else Random.bytes(8).load_le64(0)
+  Report { status: :prime, text: generator.generate(length, seed).certificate }
+}
+
 fn status_of(verdict: Verdict) -> Status {
   if verdict is :prime(_) { :prime } else { :composite }
 }
@@ -83,6 +103,7 @@ fn read_text(path: Path?) -> Text { io.reader_or_stdin(path).read_all().utf8_los
 fn run(command: Command) -> Report {
   match command {
     :prove(number, options) => prove_report(number else read_text(none), options)
+    :generate(options) => generate_report(options)
     :check(file) => check_report(read_text(file?.path()))
   }
 }

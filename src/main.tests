@@ -56,6 +56,26 @@ test "prove refuses what isn't a number above 1" with scenarios {
   })
 }
 
+test "generate prints a certificate that check accepts" with scenarios {
+  with_tool(() => {
+    new = run_command("generate --digits 25")
+    heading = new.stdout.lines()[0]
+    expect new.exit_code == 0 and heading.size == "prime ".size + 25
+    expect run_command("check", input: new.stdout) == CommandResult { stdout: "{heading}\n" }
+    expect run_command("generate --digits 25") != new
+    expect run_command("generate --bits 70 --seed 1") == run_command("generate --bits 70 --seed 1")
+  })
+}
+
+test "generate needs one length that a prime can have" with scenarios {
+  with_tool(() => {
+    for options in ["", "--digits 3 --bits 10", "--digits 0", "--bits 1", "--bits -5"] {
+      result = run_command("generate {options}".trim())
+      expect result.exit_code == 2 and result.stdout == ""
+    }
+  })
+}
+
 test "check reads a file or standard input" with scenarios {
   with_tool(() => {
     expect run_command("check 13.txt") == CommandResult { stdout: "prime 13\n" }
