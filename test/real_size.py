@@ -1,0 +1,89 @@
+#!/usr/bin/env python3
+"""Runs the built program, $PROGRAM, on long numbers, and checks what it prints with a second
+checker that shares none of its code or its arithmetic."""
+import math
+import os
+import subprocess
+import sys
+
+if hasattr(sys, "set_int_max_str_digits"):
+    sys.set_int_max_str_digits(0)
+
+
+def run(arguments, text="", cores=None):
+    environment = dict(os.environ, **({"STET_CORES": str(cores)} if cores else {}))
+    done = subprocess.run([os.environ["PROGRAM"], *map(str, arguments)], input=text, text=True,
+                          capture_output=True, env=environment)
+    assert done.stderr == "", done.stderr
+    return done.returncode, done.stdout
+
+
+def proven_prime(certificate):
+    heading, *steps = [line.split() for line in certificate.splitlines()]
+    proven = {2}
+    for words in steps:
+        assert words[0:7:2] == ["step", "witness", "rest", "factors"]
+        n, witness, rest = map(int, words[1:6:2])
+        factored = 1
+        for word in words[7:]:
+            base, _, exponent = word.partition("^")
+            q = int(base)
+            assert q in proven
+            assert math.gcd(pow(witness, (n - 1) // q, n) - 1, n) == 1
+            factored *= q ** int(exponent or 1)
+        assert factored * rest == n - 1 and (factored + 1) ** 2 > n
+        assert pow(witness, n - 1, n) == 1
+        proven.add(n)
+    assert heading[0] == "prime" and int(heading[1]) in proven
+    return int(heading[1])
+
+
+def expect_prime(n, *options):
+    code, certificate = run(["prove", *options], str(n))
+    assert code == 0 and proven_prime(certificate) == n, n
+    assert run(["check"], certificate) == (0, f"prime {n}\n")
+    return certificate
+
+
+def expect_composite(n):
+    code, certificate = run(["prove"], str(n))
+    verdict, number, kind, given = certificate.split()
+    assert (code, verdict, int(number)) == (1, "composite", n)
+    value = int(given)
+    assert 1 < value < n
+    if kind == "divisor":
+        assert n % value == 0
+    else:
+        assert kind == "fermat-witness" and pow(value, n - 1, n) != 1
+    assert run(["check"], certificate) == (1, f"composite {n}\n")
+
+
+# Published primes. The first four need the elliptic curve method.
+for prime in [2**255 - 19, 2**256 - 2**32 - 977, 2**448 - 2**224 - 1, 2**521 - 1,
+              math.factorial(427) + 1, 3 * 2**3912 + 1]:
+    expect_prime(prime)
+
+for composite in [2**1277 - 1, 2**4096 + 1, (2**521 - 1) ** 2, 10**6000 + 2]:
+    expect_composite(composite)
+
+# Below this prime are 2 and two primes of 40 digits, which only a hint can part.
+small, large = 10**39 + 3, 3 * 10**40 + 14243
+hard = 2 * small * large + 1
+assert run(["prove", hard, "--effort", 2]) == (
+    3, f"unproven {hard}\neffort 2\nunfactored {small * large}\n")
+expect_prime(hard, "--hint", small)
+
+code, certificate = run(["generate", "--digits", 1000, "--seed", 1])
+assert code == 0 and len(str(proven_prime(certificate))) == 1000
+code, certificate = run(["generate", "--bits", 2048])
+assert code == 0 and proven_prime(certificate).bit_length() == 2048
+
+# The number of cores changes nothing.
+for arguments in [["generate", "--digits", 300, "--seed", 7], ["prove", 2**255 - 19]]:
+    assert run(arguments, cores=1) == run(arguments)
+
+# A long certificate, and a fault at its very end.
+steps = "prime 3\n" + "step 3 witness 2 rest 1 factors 2\n" * 100_000
+assert run(["check"], steps) == (0, "prime 3\n")
+assert run(["check"], steps + "step 9 witness 2 rest 1 factors 2^3\n") == (
+    4, "faulty at line 100002: witness^(N-1) isn't 1 modulo N\n")
