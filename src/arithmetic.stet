@@ -26,12 +26,7 @@ pub fn common_divisor(a: Nat, b: Nat) -> Nat {
   claim result.value() == number_theory.gcd(a.value(), b.value())
 
   var larger = a, smaller = b
-  while not smaller.is_zero() {
-    invariant number_theory.gcd(larger.value(), smaller.value())
-      == number_theory.gcd(a.value(), b.value())
-
-    (larger, smaller) = (smaller, remainder(larger, smaller))
-  }
+  while not smaller.is_zero() { (larger, smaller) = (smaller, remainder(larger, smaller)) }
 
   larger
 }

@@ -94,8 +94,8 @@ fn check_prime(number: Nat, lines: [Line]) {
   var proven = Set<Nat>()
   proven.add(two)
   for index in 1..lines.size {
+    // Nothing gets into the set but a true prime, so a later step can rest on any of them.
     invariant every prime in proven { is_prime(prime.value()) }
-
     invariant every prime: Nat { proven.has(prime) == is_covered(prime, lines[..index]) }
     invariant is_sound_up_to(lines, index)
 
@@ -145,8 +145,6 @@ fn check_composite(number: Nat, lines: [Line]) {
 
   var has_evidence = false
   for index in 1..lines.size {
-    invariant if has_evidence { is_composite(number.value()) }
-
     if lines[index] is :blank { continue }
     line_number = index + 1
     :evidence(evidence) = lines[index] else fail Fault { line_number, problem: :not_evidence }

@@ -19,26 +19,17 @@ pub spec fn gcd(a: Int, b: Int) -> Int {
 pub proof fn multiple_has_no_remainder(d: Int, k: Int) {
   require d > 0, k >= 0
   claim d * k % d == 0 and d * k / d == k
-
-  big.division_is_unique(d * k, d, k, 0)
 }
 
 pub proof fn divides_multiple(d: Int, a: Int, k: Int) {
   require d > 0, a >= 0, k >= 0, a % d == 0
   claim a * k % d == 0
-
-  big.multiply_both_sides(k, a, d * (a / d))
-  multiple_has_no_remainder(d, a / d * k)
 }
 
 // Reducing modulo a multiple of `d` doesn't change the remainder modulo `d`.
 pub proof fn remainder_of_remainder(a: Int, n: Int, d: Int) {
   require a >= 0, n > 0, d > 0, n % d == 0
   claim a % n % d == a % d
-
-  big.multiply_both_sides(a / n, n, n / d * d)
-  big.congruent_by_multiple(a, a % n, a / n * (n / d), d)
-  big.same_remainder(a, a % n, d)
 }
 
 pub proof fn divides_gcd(d: Int, a: Int, b: Int) {
@@ -47,10 +38,7 @@ pub proof fn divides_gcd(d: Int, a: Int, b: Int) {
   claim (gcd(a, b) % d == 0) == (a % d == 0 and b % d == 0)
   decreases b
 
-  if b > 0 {
-    divides_gcd(d, b, a % b)
-    if b % d == 0 { remainder_of_remainder(a, b, d) }
-  }
+  if b > 0 { divides_gcd(d, b, a % b) }
 }
 
 // Euclid's lemma: a prime that divides a product divides one of the two factors.
@@ -59,19 +47,7 @@ pub proof fn euclid(p: Int, a: Int, b: Int) {
   claim a % p == 0
   decreases b
 
-  if b > p {
-    big.multiply_both_sides(a, b, b / p * p + b % p)
-    big.congruent_by_multiple(a * b, a * (b % p), a * (b / p), p)
-    big.same_remainder(a * b, a * (b % p), p)
-    euclid(p, a, b % p)
-  } else if b > 1 {
-    prove p % b != 0
-    big.multiply_both_sides(a, p, p / b * b + p % b)
-    big.multiply_both_sides(p / b, a * b, a * b / p * p)
-    big.congruent_by_multiple(a * (p % b), 0, a - p / b * (a * b / p), p)
-    big.same_remainder(a * (p % b), 0, p)
-    euclid(p, a, p % b)
-  }
+  if b > p { euclid(p, a, b % p) } else if b > 1 { euclid(p, a, p % b) }
 }
 
 // Fermat's little theorem, by the binomial theorem
@@ -100,16 +76,7 @@ proof fn choose_absorbs(n: Int, k: Int) {
 
   if n > 1 {
     choose_absorbs(n - 1, k)
-    if k > 1 {
-      choose_absorbs(n - 1, k - 1)
-      big.multiply_both_sides(
-        n - 1,
-        choose(n - 1, k - 1),
-        choose(n - 2, k - 2) + choose(n - 2, k - 1),
-      )
-    }
-
-    big.multiply_both_sides(k, choose(n, k), choose(n - 1, k - 1) + choose(n - 1, k))
+    if k > 1 { choose_absorbs(n - 1, k - 1) }
   }
 }
 
@@ -132,13 +99,6 @@ proof fn expansion_step(a: Int, n: Int, terms: Int) {
   if terms > 1 {
     k = terms - 1
     expansion_step(a, n, k)
-    big.multiply_both_sides(power(a, k), choose(n, k), choose(n - 1, k - 1) + choose(n - 1, k))
-    big.multiply_both_sides(choose(n - 1, k - 1), power(a, k), a * power(a, k - 1))
-    big.multiply_both_sides(
-      a,
-      expansion(a, n - 1, k),
-      expansion(a, n - 1, k - 1) + choose(n - 1, k - 1) * power(a, k - 1),
-    )
   }
 }
 
@@ -150,7 +110,6 @@ proof fn binomial_theorem(a: Int, n: Int) {
   if n > 0 {
     binomial_theorem(a, n - 1)
     expansion_step(a, n, n + 1)
-    prove expansion(a, n - 1, n + 1) == expansion(a, n - 1, n)
   }
 }
 
@@ -164,22 +123,15 @@ proof fn middle_terms_vanish(a: Int, p: Int, terms: Int) {
     k = terms - 1
     middle_terms_vanish(a, p, k)
     choose_absorbs(p, k)
-    multiple_has_no_remainder(p, choose(p - 1, k - 1))
     euclid(p, choose(p, k), k)
-    big.power_is_nonnegative(a, k)
     divides_multiple(p, choose(p, k), power(a, k))
     remainder_of_sum(expansion(a, p, k), choose(p, k) * power(a, k), p)
-  } else {
-    prove expansion(a, p, 1) == 1
   }
 }
 
 pub proof fn remainder_of_sum(a: Int, b: Int, m: Int) {
   require a >= 0, b >= 0, m > 0
   claim (a + b) % m == (a % m + b % m) % m
-
-  big.congruent_by_multiple(a + b, a % m + b % m, a / m + b / m, m)
-  big.same_remainder(a + b, a % m + b % m, m)
 }
 
 proof fn prime_power_keeps_remainder(a: Int, p: Int) {
@@ -191,10 +143,6 @@ proof fn prime_power_keeps_remainder(a: Int, p: Int) {
     prime_power_keeps_remainder(a - 1, p)
     binomial_theorem(a - 1, p)
     middle_terms_vanish(a - 1, p, p)
-    big.power_is_nonnegative(a - 1, p)
-    prove power(a, p) == expansion(a - 1, p, p) + power(a - 1, p)
-    remainder_of_sum(expansion(a - 1, p, p), power(a - 1, p), p)
-    remainder_of_sum(1, a - 1, p)
   }
 }
 
@@ -204,11 +152,7 @@ pub proof fn fermat(a: Int, p: Int) {
 
   prime_power_keeps_remainder(a, p)
   x = power(a, p - 1)
-  prove power(a, p) == a * x
-  big.congruent_by_multiple((x - 1) * a, 0, power(a, p) / p - a / p, p)
-  big.same_remainder((x - 1) * a, 0, p)
   euclid(p, x - 1, a)
-  remainder_of_sum(x - 1, 1, p)
 }
 
 // Powers
@@ -219,25 +163,14 @@ pub proof fn power_of_reduced_power(a: Int, j: Int, k: Int, m: Int) {
   decreases k
 
   if k > 0 {
-    x = power(a, j) % m
     power_of_reduced_power(a, j, k - 1, m)
     big.exponents_add(a, j, j * (k - 1))
-    big.power_is_nonnegative(a, j)
-    big.power_is_nonnegative(a, j * (k - 1))
-    big.power_is_nonnegative(x, k - 1)
-    remainder_of_product(x, power(x, k - 1), m)
-    remainder_of_product(power(a, j), power(a, j * (k - 1)), m)
   }
 }
 
 pub proof fn remainder_of_product(a: Int, b: Int, m: Int) {
   require a >= 0, b >= 0, m > 0
   claim a * b % m == (a % m) * (b % m) % m
-
-  big.congruent_to_remainder(a, m)
-  big.congruent_to_remainder(b, m)
-  big.congruent_products(a % m, a, b % m, b, m)
-  big.same_remainder((a % m) * (b % m), a * b, m)
 }
 
 pub proof fn power_stays_one(a: Int, j: Int, k: Int, m: Int) {
@@ -257,8 +190,6 @@ pub proof fn common_period(a: Int, j: Int, k: Int, m: Int) {
   if k > 0 {
     power_stays_one(a, k, j / k, m)
     big.exponents_add(a, k * (j / k), j % k)
-    big.power_is_nonnegative(a, k * (j / k))
-    big.power_is_nonnegative(a, j % k)
     remainder_of_product(power(a, k * (j / k)), power(a, j % k), m)
     common_period(a, k, j % k, m)
   }

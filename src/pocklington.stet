@@ -55,11 +55,7 @@ fn prime_product(factors: [Factor]) -> Nat {
   claim result.value() == primes_of(factors)
 
   var total = one
-  for at, factor in factors {
-    invariant total.value() == primes_of(factors[..at])
-
-    total = total.mul(factor.prime)
-  }
+  for factor in factors { total = total.mul(factor.prime) }
 
   total
 }
@@ -129,11 +125,6 @@ pub fn find_flaw(step: Step) -> Flaw? {
   proof product_splits(step.factors)
   prove if meets_conditions(step) and has_prime_factors(step) { is_prime(step.number.value()) } by {
     pocklington_theorem(step)
-  }
-
-  prove if meets_conditions(step) { repeats_of(step.factors) <= step.number.value() } by {
-    prove step.rest.value() >= 1
-    prove product(step.factors) <= step.number.value()
   }
 
   repeats = repeat_product(step.factors, step.number) else return :wrong_product

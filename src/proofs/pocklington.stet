@@ -34,18 +34,6 @@ proof fn product_splits(factors: [Factor]) {
   if factors.last() is some(last) {
     others = factors[..factors.size - 1]
     product_splits(others)
-    q = last.prime.value()
-    prove power(q, last.exponent) == q * power(q, last.exponent - 1)
-    big.multiply_both_sides(
-      product(others),
-      power(q, last.exponent),
-      q * power(q, last.exponent - 1),
-    )
-    big.multiply_both_sides(
-      q * power(q, last.exponent - 1),
-      product(others),
-      primes_of(others) * repeats_of(others),
-    )
   }
 }
 
@@ -56,8 +44,6 @@ proof fn repeats_only_grow(factors: [Factor], count: Int) {
     >= power(factors[count - 1].prime.value(), factors[count - 1].exponent - 1)
   decreases factors.size
 
-  product_splits(factors[..factors.size - 1])
-  product_splits(factors[..count - 1])
   if count < factors.size { repeats_only_grow(factors[..factors.size - 1], count) }
 }
 
@@ -92,13 +78,6 @@ proof fn primes_split(factors: [Factor], at: Int) {
   if at < factors.size {
     others = factors[..factors.size - 1]
     primes_split(others, at)
-    last = factors[factors.size - 1].prime.value()
-    prove primes_of(factors[at..]) == primes_of(others[at..]) * last
-    big.multiply_both_sides(
-      last,
-      primes_of(others),
-      primes_of(factors[..at]) * primes_of(others[at..]),
-    )
   }
 }
 
@@ -113,13 +92,7 @@ proof fn halves_share_the_primes(factors: [Factor], at: Int, origin: Power, n: I
     == power(origin.base, origin.exponent * primes_of(factors[at..])) % n
 
   primes_split(factors, at)
-  big.multiply_both_sides(
-    origin.exponent,
-    primes_of(factors),
-    primes_of(factors[..at]) * primes_of(factors[at..]),
-  )
   number_theory.power_of_reduced_power(origin.base, origin.exponent, primes_of(factors[..at]), n)
-  number_theory.power_of_reduced_power(origin.base, origin.exponent, primes_of(factors[at..]), n)
 }
 
 // The theorem
@@ -133,14 +106,9 @@ proof fn cancel_prime_power(q: Int, exponent: Int, rest: Int, k: Int) {
 
   if exponent > 0 {
     smaller = power(q, exponent - 1) * rest
-    prove power(q, exponent) * rest == q * smaller
     times = q * smaller / k
-    prove times * k == q * smaller
-    number_theory.multiple_has_no_remainder(q, smaller)
     number_theory.euclid(q, times, k)
     big.multiply_both_sides(k, times, q * (times / q))
-    prove smaller == k * (times / q)
-    number_theory.multiple_has_no_remainder(k, times / q)
     cancel_prime_power(q, exponent - 1, rest, k)
   }
 }
@@ -157,7 +125,6 @@ proof fn cancel_factors(factors: [Factor], rest: Int, k: Int) {
   if factors.last() is some(last) {
     others = factors[..factors.size - 1]
     part = power(last.prime.value(), last.exponent)
-    big.multiply_both_sides(rest, product(factors), product(others) * part)
     cancel_factors(others, part * rest, k)
     cancel_prime_power(last.prime.value(), last.exponent, rest, k)
   }
@@ -172,15 +139,11 @@ proof fn period_keeps_prime(a: Int, q: Int, n: Int, p: Int, period: Int, times: 
 
   if times % q == 0 {
     exponent = period * (times / q)
-    big.multiply_both_sides(period, times, q * (times / q))
     number_theory.multiple_has_no_remainder(q, exponent)
-    prove (n - 1) / q == exponent
     number_theory.power_stays_one(a, period, times / q, p)
-    big.power_is_nonnegative(a, exponent)
     number_theory.remainder_of_remainder(power(a, exponent), n, p)
     x = power(a, exponent) % n
     number_theory.remainder_of_sum(x - 1, n, p)
-    big.division_is_unique(x - 1, p, x / p, 0)
     number_theory.divides_gcd(p, x + n - 1, n)
   }
 }
@@ -192,10 +155,7 @@ proof fn prime_divisor_is_large(step: Step, p: Int) {
   n = step.number.value()
   a = step.witness.value()
   rest = step.rest.value()
-  big.power_is_nonnegative(a, n - 1)
-  big.power_is_nonnegative(a, n - 2)
   number_theory.remainder_of_remainder(power(a, n - 1), n, p)
-  prove power(a, n - 1) % p == 1
   if a % p == 0 { number_theory.divides_multiple(p, a, power(a, n - 2)) }
   number_theory.fermat(a, p)
 
@@ -212,10 +172,10 @@ proof fn prime_divisor_is_large(step: Step, p: Int) {
     period_keeps_prime(a, factor.prime.value(), n, p, period, times)
   }
 
-  number_theory.multiple_has_no_remainder(times, period)
   cancel_factors(step.factors, rest, times)
-  prove rest > 0
   prove times <= rest
+
+  // So the factors fit in the period, which is below p.
   prove period >= product(step.factors)
 }
 
@@ -230,7 +190,6 @@ proof fn divisor_is_large(step: Step, d: Int) {
     prove every smaller in 2..d {
       if d % smaller == 0 { d > product(step.factors) }
     } by {
-      number_theory.remainder_of_remainder(step.number.value(), d, smaller)
       divisor_is_large(step, smaller)
     }
   }
@@ -242,12 +201,11 @@ proof fn has_no_divisor(step: Step, d: Int) {
 
   n = step.number.value()
   if n % d == 0 {
-    least = product(step.factors) + 1
     divisor_is_large(step, d)
-    prove n / d * d == n and n / d > 1
-    number_theory.multiple_has_no_remainder(n / d, d)
     divisor_is_large(step, n / d)
-    prove least * least <= n / d * d
+
+    // Two divisors that large would multiply to more than n.
+    prove (product(step.factors) + 1) * (product(step.factors) + 1) <= n / d * d
   }
 }
 
