@@ -13,3 +13,15 @@
 4. Running out of effort gives "unproven", and never a guess either way.
 5. The checker accepts a sound certificate, and points to the first faulty step of any other.
 6. A new prime has exactly the length that I asked for.
+
+## Other rules that a user would notice
+- A certificate's verdict has to be on its first line. After that, blank lines are skipped, but count in line numbers.
+- Every line has to be sound, even a step that the verdict doesn't need, or a second piece of evidence.
+- If every line is sound but none settles the verdict, the fault is at line 1.
+- `prime 2` is a whole certificate.
+- A number may have leading zeros and spaces around it, but no sign, and there's no limit on its length.
+- An exponent has to be from 1 to 2^63 - 1, and a requested length can be up to 2^32.
+- Verdicts, including "unproven" and "faulty", go to standard output. Only errors go to standard error.
+- Effort is counted in curves and not in time, so `prove`, and `generate` with a seed, print the same on any machine.
+- A number is called unproven only after 24 rounds of the strong test have found no evidence against it.
+- New primes aren't spread evenly over their length: above 32 bits, the number below each has a prime factor of half its length.

@@ -172,7 +172,7 @@ fn confirm(text: Str, expected: Verdict) {
   if verdict != expected { panic("the search made a certificate for another number") }
 }
 
-// Longer numbers get less, so that an unproven verdict comes in about a minute or less.
+// Longer numbers get less, so that giving up takes under a minute up to a few thousand digits.
 pub fn default_effort(number: Nat) -> Effort {
   match number.bit_length() {
     0..=1_200 => 4
