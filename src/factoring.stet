@@ -15,6 +15,7 @@ pub data Part { number: Nat, curves_tried: Int = 0 }
 
 pub type Factoring {
   whole: Nat,
+  rounds: Int = screening.quick_rounds,  // of the strong test, for a new factor
   // These only passed the screening, so the large ones still have to be proved prime.
   pub readonly factors: List<Factor> = [],
   pub readonly composites: List<Part> = [],
@@ -57,7 +58,7 @@ fn Factoring.add_parts(edit self, take waiting: List<Part>) {
     var number = part.number
     for factor in @factors { _ = divide_out(edit number, factor.prime) }
     if is_one(number) { continue }
-    if screening.test_rounds(number, 0, screening.quick_rounds) is not none {
+    if screening.test_rounds(number, 0, @rounds) is not none {
       if roots.base_of_power(number) is some(base) {
         waiting.push(Part { ..part, number: base })
       } else {
@@ -99,6 +100,18 @@ fn Factoring.split_by_hint(edit self, hints: [Nat]) -> Bool {
   }
 
   false
+}
+
+// Screens the factors harder. If one turns out to be composite, it's filed as that, so that hints
+// and curves can split it, and this returns true.
+pub fn Factoring.expose_one(edit self, hints: [Nat]) -> Bool {
+  at = @factors.find_where(factor => screening.look_harder(factor.prime) is not none)
+    else return false
+  @rounds = screening.thorough_rounds
+  exposed = @factors.remove(at)
+  @add_parts([Part { number: exposed.prime }])
+  while @split_by_hint(hints) {}
+  true
 }
 
 // Runs curves until a composite splits. Returns false once the effort is used up on them all.

@@ -71,3 +71,16 @@ test "useless hints change nothing" {
   whole = product_of([:a, :b])
   expect Factoring.new(whole, [small(0), one, small(77), whole]).summary() == " | {whole}"
 }
+
+test "a composite that passed for a prime is filed again, and its primes are counted whole" {
+  impostor = small(65_707 * 131_413)
+  var alone = Factoring.new(impostor.pow(2).shl(1))
+  expect alone.summary() == "2 {impostor}^2 | "
+  expect alone.expose_one([]) and alone.summary() == "2 | {impostor}"
+  expect not alone.expose_one([])
+
+  // Here one of its primes is also found by itself, after it.
+  var shared = Factoring.new(impostor.mul(small(65_707)), [impostor])
+  expect shared.summary() == "{impostor} 65707^2 | "
+  expect shared.expose_one([]) and shared.summary() == "65707^2 131413 | "
+}

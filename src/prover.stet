@@ -16,8 +16,6 @@ pub type Outcome =
   | composite(certificate: Text)
   | unproven(unfactored: List<Nat>)  // The composites whose factors might have given a proof.
 
-// How many rounds of the strong test a number passes before it's called unproven.
-const thorough_rounds = 24
 const witnesses_at_a_time = 4
 const small_witnesses = 8
 
@@ -81,6 +79,7 @@ data Attempt { factoring: Factoring, failed_at: Effort }
 
 type Search {
   hints: List<Nat>,
+  most_effort: Effort,
   steps: Map<Nat, Step> = Map(),
   stuck: Map<Nat, Attempt> = Map(),
   plans: Plans = Plans.new(),
@@ -97,6 +96,7 @@ fn Search.try_proof(edit self, number: Nat, effort: Effort) -> Bool fails Eviden
     usable = factoring.factors.filter(factor => not unproven.has(factor.prime))
     chosen = choose_factors(usable, number) else {
       if factoring.split_one(effort, edit @plans) { continue }
+      if effort == @most_effort and factoring.expose_one(@hints) { continue }
       @stuck[number] = Attempt { factoring, failed_at: effort }
       return false
     }
@@ -111,7 +111,8 @@ fn Search.try_proof(edit self, number: Nat, effort: Effort) -> Bool fails Eviden
 }
 
 fn Search.first_unproven(edit self, factors: [Factor], effort: Effort) -> Nat? {
-  // The largest is the likeliest to fail. One that turns out to be composite is just as useless.
+  // The largest is the likeliest to fail. One that turns out to be composite is passed over too,
+  // and is only split if there's no way round it.
   for factor in reverse factors {
     if not (@try_proof(factor.prime, effort) catch _ { false }) { return factor.prime }
   }
@@ -148,16 +149,14 @@ fn look_for_proof(number: Nat, most_effort: Effort, hints: [Nat]) -> Outcome fai
   if screening.find_evidence(number) is some(evidence) { fail evidence }
 
   // The whole tree gets each level in turn, so a hard branch can't hold up an easy way round it.
-  var search = Search { hints }
+  var search = Search { hints, most_effort }
   for effort in 0..=most_effort {
     if search.try_proof(number, effort) {
       return :prime(certificate.for_prime(number, search.steps_for(number)))
     }
   }
 
-  if screening.test_rounds(number, screening.quick_rounds, thorough_rounds) is some(evidence) {
-    fail evidence
-  }
+  if screening.look_harder(number) is some(evidence) { fail evidence }
 
   :unproven(search.unfactored())
 }

@@ -48,3 +48,30 @@ test "a factor that can't be proved is passed over for one that can" {
   :prime(text) = decide(hard.mul(easy).shl(27).add(one), 0, [hard]) else panic("it's unproven")
   expect text.contains("step {easy} ") and not text.contains("step {hard} ")
 }
+
+// Each of these is p * (2 p - 1), and passes the quick rounds of the strong test. The search for a
+// witness exposes the first two. The third never gets that far, as the number below it is hard too.
+const impostors = [(65_707, 131_413), (51_068_107, 102_136_213), (2_099_827, 4_199_653)]
+
+// Returns the first prime that's 1 above an even multiple of the factor.
+fn prime_above(factor: Nat) -> Nat {
+  var number = factor.shl(1).add(one)
+  while screening.find_evidence(number) is not none { number = number.add(factor.shl(1)) }
+  number
+}
+
+test "a composite factor that passes the screening is listed, and split like any other" {
+  (p, q) = impostors[each(0..3)]
+  impostor = small(p * q)
+  expect screening.find_evidence(impostor) is none
+
+  number = prime_above(impostor)
+  expect decide(number, 0) is :unproven(unfactored) and unfactored.has(impostor)
+  expect decide(number, 0, [small(p)]) is :prime(_)
+  expect decide(number, 1) is :prime(_)
+}
+
+test "a composite that passes the screening is never called unproven" {
+  (p, q) = impostors[each(0..3)]
+  expect decide(small(p * q), each(0, 1)) is :composite(_)
+}

@@ -10,6 +10,9 @@ import ./small_primes
 // them.
 pub const quick_rounds = 4
 
+// How many rounds a number and its factors pass, in all, before it's called unproven.
+pub const thorough_rounds = 24
+
 // Returns true if trial division alone settles the number.
 pub fn is_small(number: Nat) -> Bool {
   number.to_u64() is some(word) and word < u64(small_primes.trial_limit * small_primes.trial_limit)
@@ -70,3 +73,6 @@ pub fn find_evidence(number: Nat) -> Evidence? {
   if small_divisor(number) is some(divisor) { return :divisor(divisor) }
   test_rounds(number, 0, quick_rounds)
 }
+
+// Runs the rounds that `find_evidence` leaves out.
+pub fn look_harder(number: Nat) -> Evidence? { test_rounds(number, quick_rounds, thorough_rounds) }
