@@ -5,7 +5,7 @@ import ./batches
 import ./certificate { Evidence, Factor, Step, Verdict }
 import ./checker
 import ./curve_plan { Effort, Plans }
-import ./factoring { Factoring }
+import ./factoring { Factoring, Part }
 import ./number_theory { is_composite, is_prime }
 import ./pocklington
 import ./screening
@@ -75,7 +75,11 @@ fn find_step(number: Nat, factors: List<Factor>) -> Step fails Evidence {
 }
 
 // The work so far on a number that has no step yet.
-data Attempt { factoring: Factoring, failed_at: Effort }
+data Attempt {
+  factoring: Factoring,
+  failed_at: Effort,
+  in_the_way: List<Part>,  // its own composites, and those that held up the factors that it tried
+}
 
 type Search {
   hints: List<Nat>,
@@ -97,7 +101,8 @@ fn Search.try_proof(edit self, number: Nat, effort: Effort) -> Bool fails Eviden
     chosen = choose_factors(usable, number) else {
       if factoring.split_one(effort, edit @plans) { continue }
       if effort == @most_effort and factoring.expose_one(@hints) { continue }
-      @stuck[number] = Attempt { factoring, failed_at: effort }
+      in_the_way = @obstacles(factoring, unproven)
+      @stuck[number] = Attempt { factoring, failed_at: effort, in_the_way }
       return false
     }
 
@@ -120,6 +125,25 @@ fn Search.first_unproven(edit self, factors: [Factor], effort: Effort) -> Nat? {
   none
 }
 
+// Lists each composite once, though several of the factors may be stuck on the same one.
+fn Search.obstacles(self, factoring: Factoring, unproven: Set<Nat>) -> List<Part> {
+  var parts = List<Part>()
+  add_new(edit parts, factoring.composites)
+  for factor in factoring.factors {
+    if unproven.has(factor.prime) and @stuck.get(factor.prime) is some(attempt) {
+      add_new(edit parts, attempt.in_the_way)
+    }
+  }
+
+  parts
+}
+
+fn add_new(edit parts: List<Part>, more: [Part]) {
+  for part in more {
+    if not parts.any(known => known.number == part.number) { parts.push(part) }
+  }
+}
+
 // Lists the steps that the number rests on, each just once. A factor is below its number, so in
 // rising order each step comes after those that it needs.
 fn Search.steps_for(self, number: Nat) -> List<Step> {
@@ -133,15 +157,6 @@ fn Search.steps_for(self, number: Nat) -> List<Step> {
 
   needed.sort_with((a, b) => is_less(a.number, b.number))
   needed
-}
-
-fn Search.unfactored(self) -> List<Nat> {
-  var numbers = List<Nat>()
-  for _, attempt in @stuck {
-    for part in attempt.factoring.composites { numbers.push_unique(part.number) }
-  }
-
-  numbers
 }
 
 // Fails with the evidence if the number is composite.
@@ -158,7 +173,8 @@ fn look_for_proof(number: Nat, most_effort: Effort, hints: [Nat]) -> Outcome fai
 
   if screening.look_harder(number) is some(evidence) { fail evidence }
 
-  :unproven(search.unfactored())
+  attempt = search.stuck.get(number) else panic("a number that has no step is stuck")
+  :unproven(attempt.in_the_way.map(part => part.number))
 }
 
 fn confirm(text: Str, expected: Verdict) {

@@ -75,3 +75,27 @@ test "a composite that passes the screening is never called unproven" {
   (p, q) = impostors[each(0..3)]
   expect decide(small(p * q), each(0, 1)) is :composite(_)
 }
+
+test "a composite that the proof found a way round isn't listed" {
+  // The proof of `detour` tries `hard` first, and then does without it.
+  hard = small(20_001_442_004_147)
+  detour = hard.mul(small(100_000_000_032_277)).shl(27).add(one)
+  below = small(1_000_003 * 1_000_033)
+  blocked = prime_above(below)
+  beside = nat("10000000000000000051").mul(nat("100000000000000000039"))
+  number = prime_above(detour.mul(blocked).mul(beside))
+  expect decide(number, 0, [hard, detour, blocked]) is :unproven(unfactored)
+    and Set.of(unfactored) == Set.of([beside, below])
+}
+
+test "what's unfactored below a composite factor isn't listed, since it's no help" {
+  impostor = small(2_099_827 * 4_199_653)
+  expect decide(prime_above(impostor), 0) == :unproven([impostor])
+}
+
+test "a composite that holds up two factors is listed once" {
+  below = small(1_000_003 * 10_000_691)
+  first = prime_above(below)
+  second = prime_above(below.mul(small(3)))
+  expect decide(prime_above(first.mul(second).shl(20)), 0, [first]) == :unproven([below])
+}
