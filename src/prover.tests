@@ -99,3 +99,56 @@ test "a composite that holds up two factors is listed once" {
   second = prime_above(below.mul(small(3)))
   expect decide(prime_above(first.mul(second).shl(20)), 0, [first]) == :unproven([below])
 }
+
+// The kinds of divisor that the number below a prime can have. All but the first are of no use
+// until p * q is split, which is `depth` steps of the proof further down.
+table Block         | p: Int                    | q: Int                    | depth: Int {
+  easy              | 100_000_000_032_277       | 1                         | 0
+  semiprime         | 65_537                    | 65_539                    | 0
+  impostor          | 65_707                    | 131_413                   | 0
+  stuck_impostor    | 2_099_827                 | 4_199_653                 | 0
+  hard              | 1_000_003                 | 10_000_691                | 1
+  deep              | 1_000_033                 | 1_000_037                 | 2
+  above_impostor    | 126_079                   | 252_157                   | 1
+  beyond_the_curves | 1_000_000_000_000_000_003 | 2_305_843_009_213_693_951 | 0
+}
+
+fn Block.core(self) -> Nat { small(@p).mul(small(@q)) }
+
+fn Block.divisor(self) -> Nat {
+  var divisor = @core()
+  for _ in 0..@depth { divisor = prime_above(divisor) }
+  divisor
+}
+
+test "a prime is proved just when enough of it is in reach, and otherwise what's listed blocks it" (
+  blocks: [Block; 4],
+  hinted: [Block; 2],
+  twos: u8,
+  has_curves: Bool,
+) {
+  var multiple = one.shl(twos % 128), out_of_reach = one, blockers = List<Block>()
+  for block in blocks {
+    multiple = multiple.mul(block.divisor())
+    if block is :easy or hinted.has(block) or (has_curves and block is not :beyond_the_curves) {
+      continue
+    }
+
+    out_of_reach = out_of_reach.mul(block.divisor())
+    blockers.push(block)
+  }
+
+  number = prime_above(multiple)
+  least_divisor = quotient(minus(number, one), out_of_reach).add(one)
+  hints = blocks.map(block => block.divisor()) + hinted.map(block => small(block.p))
+  outcome = decide(number, if has_curves { 1 } else { 0 }, hints)
+  if is_less(number, least_divisor.mul(least_divisor)) {
+    expect outcome is :prime(_)
+    return
+  }
+
+  :unproven(unfactored) = outcome else panic("it isn't unproven")
+  expect not unfactored.is_empty() and Set.of(unfactored).size == unfactored.size
+  expect unfactored.all(listed => blockers.any(block => block.core() == listed))
+  expect blockers.all(block => block.depth > 0 or unfactored.has(block.core()))
+}
