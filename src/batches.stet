@@ -9,6 +9,9 @@ pub inline fn first_find<T: Owned>(
   attempt: pure fn(Int) -> T?,
 ) -> (Int, T)? {
   require batch_size > 0
+  claim if result is none {
+    every index in from..to { attempt(index) is none }
+  }
 
   for start in from..to by batch_size {
     var finds = parallel.filled_by(min(batch_size, to - start), k => attempt(start + k))

@@ -209,6 +209,11 @@ pub fn decide(number: Nat, effort: Effort, hints: [Nat] = []) -> Outcome {
     checker.check(text) == :composite(number) and is_composite(number.value())
   }
 
+  // The count is written out, so that the claim doesn't follow a change to the search's.
+  claim if result is :unproven(_) {
+    screening.is_small(number) or screening.passes_rounds(number, 0, 24)
+  }
+
   outcome = look_for_proof(number, effort, hints) catch evidence {
     :composite(certificate.for_composite(number, evidence))
   }

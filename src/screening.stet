@@ -15,6 +15,8 @@ pub const thorough_rounds = 24
 
 // Returns true if trial division alone settles the number.
 pub fn is_small(number: Nat) -> Bool {
+  claim result == (number.value() < 1 << 32)
+
   number.to_u64() is some(word) and word < u64(small_primes.trial_limit * small_primes.trial_limit)
 }
 
@@ -59,8 +61,14 @@ pub fn strong_test(number: Nat, base: Nat) -> Evidence? {
   :fermat(base)
 }
 
+pub spec fn passes_rounds(number: Nat, from: Int, to: Int) -> Bool {
+  every round in from..to { strong_test(number, scattered_base(number, round)) is none }
+}
+
 // Runs the strong test with the bases of the rounds `from..to`.
 pub fn test_rounds(number: Nat, from: Int, to: Int) -> Evidence? {
+  claim if result is none { is_small(number) or passes_rounds(number, from, to) }
+
   if is_small(number) { return none }
   found = try batches.first_find(from, to, quick_rounds, round => {
     strong_test(number, scattered_base(number, round))

@@ -38,3 +38,20 @@ test "the strong test passes a prime for every base, and its evidence is always 
 expect strong_test(small(561), small(2)) == :divisor(small(33))
 expect strong_test(small(2047), small(2)) is none
 expect strong_test(small(2047), small(3)) == :fermat(small(3))
+
+test "a composite that passes ten rounds is exposed by the eleventh" {
+  impostor = small(51_068_107 * 102_136_213)
+  expect test_rounds(impostor, 0, 10) is none
+  expect is_exposed(impostor, test_rounds(impostor, 10, 11))
+  expect look_harder(impostor) == test_rounds(impostor, 10, 11)
+}
+
+// A round with a base that was already tried would count for nothing.
+test "each round has its own base, which depends on every limb of the number" {
+  var bases = Set<Nat>()
+  for limbs in [[u64(1), 1, 1], [3, 1, 1], [1, 3, 1], [1, 1, 3]] {
+    for round in 0..24 { bases.add(scattered_base(Nat.from_limbs(limbs), round)) }
+  }
+
+  expect bases.size == 4 * 24
+}
