@@ -50,6 +50,18 @@ pub proof fn euclid(p: Int, a: Int, b: Int) {
   if b > p { euclid(p, a, b % p) } else if b > 1 { euclid(p, a, p % b) }
 }
 
+// Modulo a prime, only 1 and -1 have the square 1.
+pub proof fn square_roots_of_one(x: Int, p: Int) {
+  require 0 <= x < p
+  claim if is_prime(p) and x * x % p == 1 { x == 1 or x == p - 1 }
+
+  if is_prime(p) and x * x % p == 1 and 1 < x < p - 1 {
+    prove (x - 1) * (x + 1) == p * (x * x / p)
+    multiple_has_no_remainder(p, x * x / p)
+    euclid(p, x - 1, x + 1)
+  }
+}
+
 // Fermat's little theorem, by the binomial theorem
 
 spec fn choose(n: Int, k: Int) -> Int {

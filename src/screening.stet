@@ -1,9 +1,10 @@
 // Looks for evidence that a number is composite. Finding none proves nothing.
-import big { Nat }
+import big { Nat, power }
 import random
-import ./arithmetic { is_one, minus, one, power_mod, remainder }
+import ./arithmetic { is_one, is_same, minus, one, power_mod, remainder }
 import ./batches
 import ./certificate { Evidence }
+import ./number_theory { is_composite, is_prime }
 import ./small_primes
 
 // One round exposes nearly every composite, and the others cost no time if there are cores for
@@ -43,19 +44,56 @@ pub fn scattered_base(number: Nat, round: Int) -> Nat {
   Nat.from_u64(u64(rng.between(2, (1 << 32) - 1)))
 }
 
+// Returns the odd part, and how many twos that leaves out. `Nat.trailing_zeros` isn't proved, and a
+// shift for each two costs little beside the squaring that follows.
+fn take_out_twos(number: Nat) -> (Nat, Int) {
+  require not number.is_zero()
+  claim result.1 >= 0 and result.0.value() * power(2, result.1) == number.value()
+
+  var odd = number, twos = 0
+  while not odd.is_odd() {
+    invariant twos >= 0 and odd.value() * power(2, twos) == number.value()
+
+    odd = odd.shr(1)
+    twos += 1
+  }
+
+  (odd, twos)
+}
+
 // The Miller-Rabin test, for a base that's below the number. It squares its way up to the power
 // `number - 1`. If that isn't 1, the base is the evidence. If it reaches 1 from anything but -1,
 // that square root of 1 gives a divisor.
 pub fn strong_test(number: Nat, base: Nat) -> Evidence? {
+  // A prime always passes.
+  claim if is_prime(number.value()) and 0 < base.value() < number.value() { result is none }
+
   minus_one = minus(number, one)
-  twos = minus_one.trailing_zeros() else panic("the number is above 1")
-  var root = power_mod(base, minus_one.shr(twos), number)
+  (odd, twos) = take_out_twos(minus_one)
+  var root = power_mod(base, odd, number)
   if is_one(root) { return none }
-  for _ in 0..twos {
-    if root == minus_one { return none }
+  for done in 0..twos {
+    invariant root.value() == power(base.value(), odd.value() * power(2, done)) % number.value()
+    invariant root.value() != 1
+
+    if is_same(root, minus_one) { return none }
+    proof number_theory.power_of_reduced_power(
+      base.value(),
+      odd.value() * power(2, done),
+      2,
+      number.value(),
+    )
+    proof number_theory.square_roots_of_one(root.value(), number.value())
     square = remainder(root.mul(root), number)
+    prove square.value() == root.value() * root.value() % number.value()
+    prove root.value() != number.value() - 1
+    prove if is_prime(number.value()) { square.value() != 1 }
     if is_one(square) { return :divisor(minus(root, one).gcd(number)) }
     root = square
+  }
+
+  prove if is_prime(number.value()) and 0 < base.value() < number.value() { root.value() == 1 } by {
+    number_theory.fermat(base.value(), number.value())
   }
 
   :fermat(base)
@@ -68,6 +106,7 @@ pub spec fn passes_rounds(number: Nat, from: Int, to: Int) -> Bool {
 // Runs the strong test with the bases of the rounds `from..to`.
 pub fn test_rounds(number: Nat, from: Int, to: Int) -> Evidence? {
   claim if result is none { is_small(number) or passes_rounds(number, from, to) }
+  claim if result is not none { is_composite(number.value()) }
 
   if is_small(number) { return none }
   found = try batches.first_find(from, to, quick_rounds, round => {
