@@ -3,15 +3,46 @@ import big { Nat }
 import ./arithmetic { is_less, is_one, one, quotient, remainder }
 import ./batches
 import ./certificate { Factor }
-import ./curve_plan { Effort, Plans }
+import ./curve_plan { Effort, Plan, Plans }
 import ./curves
+import ./number_theory { is_composite }
 import ./roots
 import ./screening
 import ./small_primes
 
 const curves_at_a_time = 16
 
-pub data Part { number: Nat, curves_tried: Int = 0 }
+pub data Part { number: Nat, curves_tried: Size = 0 }
+
+// Says that the part is composite, and has had all the curves that the effort allows.
+pub spec fn Part.has_resisted(self, effort: Effort) -> Bool {
+  is_composite(@number.value()) and @curves_tried >= curve_plan.curves_up_to(effort)
+}
+
+// Runs the curves below `end` that the part hasn't had yet, until one finds a divisor.
+fn Part.run_curves(edit self, end: Size, plan: Plan) -> Nat? {
+  claim @number == old @number
+
+  // No curve is counted without having been run.
+  claim if result is none {
+    @curves_tried == end and every index in old @curves_tried..end {
+      curves.find_divisor(@number, index, plan) is none
+    }
+  }
+
+  number = @number
+  found = batches.first_find(@curves_tried, end, curves_at_a_time, index => {
+    curves.find_divisor(number, index, plan)
+  })
+
+  (index, divisor) = found else {
+    @curves_tried = end
+    return none
+  }
+
+  @curves_tried = index + 1
+  divisor
+}
 
 pub type Factoring {
   whole: Nat,
@@ -20,6 +51,7 @@ pub type Factoring {
   pub readonly factors: List<Factor> = [],
   pub readonly composites: List<Part> = [],
 }
+  claim every part in @composites { is_composite(part.number.value()) }
 
 // Divides by `divisor` as often as it goes, and returns how often that was.
 fn divide_out(edit number: Nat, divisor: Nat) -> Int {
@@ -105,6 +137,8 @@ fn Factoring.split_by_hint(edit self, hints: [Nat]) -> Bool {
 // Screens the factors harder. If one turns out to be composite, it's filed as that, so that hints
 // and curves can split it, and this returns true.
 pub fn Factoring.expose_one(edit self, hints: [Nat]) -> Bool {
+  claim result or identical(self, old self)
+
   at = @factors.find_where(factor => screening.look_harder(factor.prime) is not none)
     else return false
   @rounds = screening.thorough_rounds
@@ -116,26 +150,18 @@ pub fn Factoring.expose_one(edit self, hints: [Nat]) -> Bool {
 
 // Runs curves until a composite splits. Returns false once the effort is used up on them all.
 pub fn Factoring.split_one(edit self, effort: Effort, edit plans: Plans) -> Bool {
+  claim if not result {
+    every part in @composites { part.has_resisted(effort) }
+  }
+
   for level in 0..effort {
     end = curve_plan.curves_up_to(level + 1)
     for at in 0..@composites.size {
-      edit part = @composites[at]
-      if part.curves_tried >= end { continue }
-      plan = plans.get(level)
-      number = part.number
-      found = batches.first_find(
-        part.curves_tried,
-        end,
-        curves_at_a_time,
-        index => curves.find_divisor(number, index, plan),
-      )
-      if found is some((index, divisor)) {
-        part.curves_tried = index + 1
+      if @composites[at].curves_tried >= end { continue }
+      if @composites[at].run_curves(end, plans.get(level)) is some(divisor) {
         @split(at, divisor)
         return true
       }
-
-      part.curves_tried = end
     }
   }
 

@@ -84,3 +84,18 @@ test "a composite that passed for a prime is filed again, and its primes are cou
   expect shared.summary() == "{impostor} 65707^2 | "
   expect shared.expose_one([]) and shared.summary() == "65707^2 131413 | "
 }
+
+test "an effort runs its first and last curves, and none of the next level's" {
+  // The curve is the first to find the prime, and no other of its level does.
+  (prime, curve, effort) = each(
+    (98_410_416_161, 0, 1),
+    (70_425_234_079, 31, 1),
+    (480_511_746_297_857, 32, 2),
+    (457_739_251_108_199, 63, 2),
+  )
+  whole = small(prime).mul(nat("170141183460469231731687303715884105727"))
+  var factoring = Factoring.new(whole), plans = Plans.new()
+  expect not factoring.split_one(effort - 1, edit plans)
+  expect factoring.composites == [Part { number: whole, curves_tried: curve / 32 * 32 }]
+  expect factoring.split_one(effort, edit plans) and factoring.composites.is_empty()
+}

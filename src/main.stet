@@ -7,6 +7,7 @@ import ./arithmetic { is_less, one }
 import ./certificate { Verdict }
 import ./checker
 import ./curve_plan { Effort }
+import ./factoring { Part }
 import ./generator
 import ./prover
 
@@ -53,9 +54,9 @@ fn read_number(text: Str, what: Str) -> Nat {
     else fail BadInput { message: "{what} has to be a whole number, in decimal digits" }
 }
 
-fn unproven_text(number: Nat, effort: Effort, unfactored: [Nat]) -> Text {
+fn unproven_text(number: Nat, effort: Effort, unfactored: [Part]) -> Text {
   var text = "unproven {number}\neffort {effort}\n"
-  for composite in unfactored { text.add("unfactored {composite}\n") }
+  for part in unfactored { text.add("unfactored {part.number}\n") }
   text
 }
 

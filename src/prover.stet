@@ -14,7 +14,7 @@ import ./small_primes
 pub type Outcome =
   | prime(certificate: Text)
   | composite(certificate: Text)
-  | unproven(unfactored: List<Nat>)  // The composites whose factors might have given a proof.
+  | unproven(unfactored: List<Part>)  // The composites whose factors might have given a proof.
 
 const witnesses_at_a_time = 4
 const small_witnesses = 8
@@ -75,11 +75,12 @@ fn find_step(number: Nat, factors: List<Factor>) -> Step fails Evidence {
 }
 
 // The work so far on a number that has no step yet.
-data Attempt {
+type Attempt {
   factoring: Factoring,
   failed_at: Effort,
-  in_the_way: List<Part>,  // its own composites, and those that held up the factors that it tried
+  in_the_way: List<Part>,  // its own composites, and those that hold up its factors
 }
+  claim every part in @in_the_way { part.has_resisted(@failed_at) }
 
 type Search {
   hints: List<Nat>,
@@ -91,8 +92,12 @@ type Search {
 
 // Tries to add steps for a number that passed the screening, and for the factors that it rests on.
 fn Search.try_proof(edit self, number: Nat, effort: Effort) -> Bool fails Evidence {
+  claim if succeeds and not result {
+    @stuck.get(number) is some(attempt) and attempt.failed_at == effort
+  }
+
   if number == two or @steps.has(number) { return true }
-  if @stuck.get(number) is some(attempt) and attempt.failed_at >= effort { return false }
+  if @stuck.get(number) is some(attempt) and attempt.failed_at == effort { return false }
   var factoring =
     @stuck.swap_remove(number)?.factoring else Factoring.new(minus(number, one), @hints)
   var unproven = Set<Nat>()
@@ -101,7 +106,7 @@ fn Search.try_proof(edit self, number: Nat, effort: Effort) -> Bool fails Eviden
     chosen = choose_factors(usable, number) else {
       if factoring.split_one(effort, edit @plans) { continue }
       if effort == @most_effort and factoring.expose_one(@hints) { continue }
-      in_the_way = @obstacles(factoring, unproven)
+      in_the_way = @obstacles(factoring, effort)
       @stuck[number] = Attempt { factoring, failed_at: effort, in_the_way }
       return false
     }
@@ -126,11 +131,14 @@ fn Search.first_unproven(edit self, factors: [Factor], effort: Effort) -> Nat? {
 }
 
 // Lists each composite once, though several of the factors may be stuck on the same one.
-fn Search.obstacles(self, factoring: Factoring, unproven: Set<Nat>) -> List<Part> {
+fn Search.obstacles(self, factoring: Factoring, effort: Effort) -> List<Part> {
+  proved require every part in factoring.composites { part.has_resisted(effort) }
+  claim every part in result { part.has_resisted(effort) }
+
   var parts = List<Part>()
   add_new(edit parts, factoring.composites)
   for factor in factoring.factors {
-    if unproven.has(factor.prime) and @stuck.get(factor.prime) is some(attempt) {
+    if @stuck.get(factor.prime) is some(attempt) and attempt.failed_at == effort {
       add_new(edit parts, attempt.in_the_way)
     }
   }
@@ -174,7 +182,7 @@ fn look_for_proof(number: Nat, most_effort: Effort, hints: [Nat]) -> Outcome fai
   if screening.look_harder(number) is some(evidence) { fail evidence }
 
   attempt = search.stuck.get(number) else panic("a number that has no step is stuck")
-  :unproven(attempt.in_the_way.map(part => part.number))
+  :unproven(attempt.in_the_way)
 }
 
 fn confirm(text: Str, expected: Verdict) {
@@ -207,6 +215,11 @@ pub fn decide(number: Nat, effort: Effort, hints: [Nat] = []) -> Outcome {
 
   claim if result is :composite(text) {
     checker.check(text) == :composite(number) and is_composite(number.value())
+  }
+
+  // What it gives up on is composite, and has had all of the effort.
+  claim if result is :unproven(parts) {
+    every part in parts { part.has_resisted(effort) }
   }
 
   // The count is written out, so that the claim doesn't follow a change to the search's.

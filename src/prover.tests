@@ -1,5 +1,10 @@
 import ./helpers { is_prime_by_division, nat, small }
 
+fn Outcome.unfactored(self) -> List<Nat> {
+  :unproven(parts) = self else panic("it isn't unproven")
+  parts.map(part => part.number)
+}
+
 test "every small number gets the right verdict" {
   start = each(2, 65_500, (1 << 32) - 100)
   for number in start..start + 200 {
@@ -33,13 +38,14 @@ test "a composite that gets past the screening is exposed by the search for a wi
 }
 
 test "a prime is unproven until the effort is enough" {
-  expect decide(small(2 * 1_000_003 * 10_000_691 + 1), 0)
-    == :unproven([small(1_000_003 * 10_000_691)])
+  expect decide(small(2 * 1_000_003 * 10_000_691 + 1), 0).unfactored()
+    == [small(1_000_003 * 10_000_691)]
   expect decide(small(2 * 1_000_003 * 10_000_691 + 1), 1) is :prime(_)
 }
 
 test "what's unfactored further down the tree is reported" {
-  expect decide(small(50 * 20_001_442_004_147 + 1), 0) == :unproven([small(1_000_003 * 10_000_691)])
+  expect decide(small(50 * 20_001_442_004_147 + 1), 0).unfactored()
+    == [small(1_000_003 * 10_000_691)]
 }
 
 test "a factor that can't be proved is passed over for one that can" {
@@ -66,7 +72,7 @@ test "a composite factor that passes the screening is listed, and split like any
   expect screening.find_evidence(impostor) is none
 
   number = prime_above(impostor)
-  expect decide(number, 0) is :unproven(unfactored) and unfactored.has(impostor)
+  expect decide(number, 0).unfactored() == [impostor]
   expect decide(number, 0, [small(p)]) is :prime(_)
   expect decide(number, 1) is :prime(_)
 }
@@ -84,20 +90,19 @@ test "a composite that the proof found a way round isn't listed" {
   blocked = prime_above(below)
   beside = nat("10000000000000000051").mul(nat("100000000000000000039"))
   number = prime_above(detour.mul(blocked).mul(beside))
-  expect decide(number, 0, [hard, detour, blocked]) is :unproven(unfactored)
-    and Set.of(unfactored) == Set.of([beside, below])
+  expect Set.of(decide(number, 0, [hard, detour, blocked]).unfactored()) == Set.of([beside, below])
 }
 
 test "what's unfactored below a composite factor isn't listed, since it's no help" {
   impostor = small(2_099_827 * 4_199_653)
-  expect decide(prime_above(impostor), 0) == :unproven([impostor])
+  expect decide(prime_above(impostor), 0).unfactored() == [impostor]
 }
 
 test "a composite that holds up two factors is listed once" {
   below = small(1_000_003 * 10_000_691)
   first = prime_above(below)
   second = prime_above(below.mul(small(3)))
-  expect decide(prime_above(first.mul(second).shl(20)), 0, [first]) == :unproven([below])
+  expect decide(prime_above(first.mul(second).shl(20)), 0, [first]).unfactored() == [below]
 }
 
 // The kinds of divisor that the number below a prime can have. All but the first are of no use
@@ -147,7 +152,7 @@ test "a prime is proved just when enough of it is in reach, and otherwise what's
     return
   }
 
-  :unproven(unfactored) = outcome else panic("it isn't unproven")
+  unfactored = outcome.unfactored()
   expect not unfactored.is_empty() and Set.of(unfactored).size == unfactored.size
   expect unfactored.all(listed => blockers.any(block => block.core() == listed))
   expect blockers.all(block => block.depth > 0 or unfactored.has(block.core()))
