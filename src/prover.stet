@@ -197,6 +197,9 @@ fn confirm(text: Str, expected: Verdict) {
 
 // Longer numbers get less, so that giving up takes under a minute up to a few thousand digits.
 pub fn default_effort(number: Nat) -> Effort {
+  // However long the number is, it gets more than trial division.
+  claim result >= 1
+
   match number.bit_length() {
     0..=1_200 => 4
     1_201..=3_500 => 3

@@ -20,6 +20,21 @@ expect decide(two, 0) == :prime("prime 2\n")
 expect decide(small(3), 0) == :prime("prime 3\nstep 3 witness 2 rest 1 factors 2\n")
 expect decide(small(561), 0) == :composite("composite 561\ndivisor 3\n")
 
+test "the default effort is what README.md gives, on both sides of each boundary" {
+  (bits, effort) = each(
+    (2, 4),
+    (1_200, 4),
+    (1_201, 3),
+    (3_500, 3),
+    (3_501, 2),
+    (10_000, 2),
+    (10_001, 1),
+    (1_000_000, 1),
+  )
+  expect default_effort(one.shl(bits - 1)) == effort
+  expect default_effort(minus(one.shl(bits), one)) == effort
+}
+
 test "a certificate leaves out the factors that it doesn't need" {
   // 1179649 - 1 is 2^17 * 3^2.
   expect decide(small(1_179_649), 0)

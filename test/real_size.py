@@ -73,6 +73,15 @@ assert run(["prove", hard, "--effort", 2]) == (
     3, f"unproven {hard}\neffort 2\nunfactored {small * large}\n")
 expect_prime(hard, "--hint", small)
 
+# Without --effort, the length decides. These primes have 266, 1,331, 3,709 and 10,047 bits.
+for multiplier, exponent, effort in [(2, 1, 4), (1038, 5, 3), (3600, 14, 2), (12072, 38, 1)]:
+    prime = multiplier * (small * large) ** exponent + 1
+    assert run(["prove"], str(prime)) == (
+        3, f"unproven {prime}\neffort {effort}\nunfactored {small * large}\n")
+
+# The one large factor below this prime, 65707 * 131413, passes the quick screening.
+expect_prime(310851143677)
+
 code, certificate = run(["generate", "--digits", 1000, "--seed", 1])
 assert code == 0 and len(str(proven_prime(certificate))) == 1000
 code, certificate = run(["generate", "--bits", 2048])
