@@ -11,7 +11,7 @@ test "the first stage multiplies by the least common multiple of 1 to the bound"
 }
 
 test "the second stage reaches every prime up to its bound" {
-  level = levels[each(0, 1)]
+  level = levels[each(0, 1, 2)]
   plan = Plan.new(level)
   var reached = Set<Int>()
   for index, positions in plan.pairs {
@@ -23,4 +23,14 @@ test "the second stage reaches every prime up to its bound" {
 
   expect small_primes.below(100 * level.bound + 1)
     .all(prime => prime <= level.bound or reached.has(prime))
+}
+
+test "each level is about ten times the work of the one before" {
+  expect levels.map(level => level.digits) == [10, 15, 20, 25, 30, 35, 40]
+  for at in 1..levels.size {
+    work = levels[at].curves * levels[at].bound
+    before = levels[at - 1].curves * levels[at - 1].bound
+    expect 5 * before < work < 20 * before
+    expect curves_up_to(at + 1) == curves_up_to(at) + levels[at].curves
+  }
 }

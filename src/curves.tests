@@ -67,3 +67,13 @@ test "every size of ring finds the same prime with the same curve" {
     }
   }
 }
+
+// Their parameters are worked out in 32 bits, and no other test gets this far.
+test "the last curves of the highest effort still find a prime" {
+  prime = small(70_001)
+  plan = Plan.new(curve_plan.levels[0])
+  end = curve_plan.curves_up_to(7)
+  for index in end - 4..end {
+    expect find_divisor(prime.mul(minus(one.shl(127), one)), index, plan) == prime
+  }
+}

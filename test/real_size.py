@@ -3,6 +3,7 @@
 checker that shares none of its code or its arithmetic."""
 import math
 import os
+import random
 import subprocess
 import sys
 
@@ -58,6 +59,12 @@ def expect_composite(n):
     assert run(["check"], certificate) == (1, f"composite {n}\n")
 
 
+def first_probable_prime(start, stride):
+    while any(pow(base, start - 1, start) != 1 for base in (2, 3, 5, 7)):
+        start += stride
+    return start
+
+
 # Published primes. The first four need the elliptic curve method.
 for prime in [2**255 - 19, 2**256 - 2**32 - 977, 2**448 - 2**224 - 1, 2**521 - 1,
               math.factorial(427) + 1, 3 * 2**3912 + 1]:
@@ -81,6 +88,19 @@ for multiplier, exponent, effort in [(2, 1, 4), (1038, 5, 3), (3600, 14, 2), (12
 
 # The one large factor below this prime, 65707 * 131413, passes the quick screening.
 expect_prime(310851143677)
+
+# A level finds most factors of its number of digits. Each of these primes has one below it, times
+# the prime 2^127 - 1, which is too long to be found first.
+draws = random.Random(1)
+for effort, digits in [(1, 10), (2, 15), (3, 20)]:
+    proved = 0
+    for _ in range(20):
+        factor = first_probable_prime(draws.randrange(10 ** (digits - 1), 10**digits) | 1, 2)
+        stride = 2 * factor * (2**127 - 1)
+        code, _ = run(["prove", first_probable_prime(stride + 1, stride), "--effort", effort])
+        assert code in (0, 3)
+        proved += code == 0
+    assert proved > 10, (effort, proved)
 
 code, certificate = run(["generate", "--digits", 1000, "--seed", 1])
 assert code == 0 and len(str(proven_prime(certificate))) == 1000
