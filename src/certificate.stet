@@ -93,5 +93,7 @@ fn parse_words(words: [Str]) -> Line? {
 
 // Returns one item for each line, so that a fault above an unreadable line can be reported first.
 pub fn parse(text: Str) -> List<Line> {
+  claim result.size == text.lines().size
+
   text.lines().map(line => parse_words(line.words().list()) else :unreadable)
 }

@@ -44,14 +44,44 @@ spec fn is_covered(number: Nat, lines: [Line]) -> Bool {
   number == two or any line in lines { line is :step(step) and step.number == number }
 }
 
-spec fn is_sound(line: Line, above: [Line]) -> Bool {
-  :step(step) = line else return line is :blank
-  pocklington.meets_conditions(step)
-    and every factor in step.factors { is_covered(factor.prime, above) }
+spec fn is_true_evidence(evidence: Evidence, n: Int) -> Bool {
+  match evidence {
+    :divisor(d) => 1 < d.value() < n and n % d.value() == 0
+    :fermat(a) => 0 < a.value() < n and big.power(a.value(), n - 1) % n != 1
+  }
 }
 
-spec fn is_sound_up_to(lines: [Line], end: Int) -> Bool {
-  0 <= end <= lines.size and every index in 1..end { is_sound(lines[index], lines[..index]) }
+spec fn is_sound(line: Line, above: [Line], verdict: Verdict) -> Bool {
+  match line {
+    :blank => true
+    :step(step) => verdict is :prime(_)
+      and pocklington.meets_conditions(step)
+      and every factor in step.factors { is_covered(factor.prime, above) }
+    :evidence(evidence) =>
+      verdict is :composite(number) and is_true_evidence(evidence, number.value())
+    :heading(_) | :unreadable => false
+  }
+}
+
+spec fn is_sound_up_to(lines: [Line], end: Int, verdict: Verdict) -> Bool {
+  0 <= end <= lines.size
+    and every index in 1..end { is_sound(lines[index], lines[..index], verdict) }
+}
+
+// Says that every line under the heading is sound, and that they settle its verdict.
+spec fn proves(lines: [Line], verdict: Verdict) -> Bool {
+  is_sound_up_to(lines, lines.size, verdict) and match verdict {
+    :prime(number) => is_covered(number, lines)
+    :composite(_) => any line in lines { line is :evidence(_) }
+  }
+}
+
+// Says that this is the first line that isn't sound. If they all are, the heading is at fault.
+spec fn is_first_fault(lines: [Line], line_number: Int, verdict: Verdict) -> Bool {
+  if line_number == 1 { return is_sound_up_to(lines, lines.size, verdict) }
+  1 < line_number <= lines.size
+    and is_sound_up_to(lines, line_number - 1, verdict)
+    and not is_sound_up_to(lines, line_number, verdict)
 }
 
 // Returns what's wrong with a line under a `prime` heading, given the primes proved above it.
@@ -78,18 +108,8 @@ fn step_problem(line: Line, proven: Set<Nat>) -> Problem? {
 fn check_prime(number: Nat, lines: [Line]) {
   proved require lines.size > 0 and lines[0] is :heading(_)
   claim if succeeds { is_prime(number.value()) }
-
-  // Every sound certificate passes, and otherwise the fault is at the first line that isn't sound.
-  claim succeeds == (is_sound_up_to(lines, lines.size) and is_covered(number, lines))
-  claim if fails Fault(fault) {
-    if fault.line_number == 1 {
-      is_sound_up_to(lines, lines.size)
-    } else {
-      is_sound_up_to(lines, fault.line_number - 1)
-        and 1 < fault.line_number <= lines.size
-        and not is_sound_up_to(lines, fault.line_number)
-    }
-  }
+  claim succeeds == proves(lines, :prime(number))
+  claim if fails Fault(fault) { is_first_fault(lines, fault.line_number, :prime(number)) }
 
   var proven = Set<Nat>()
   proven.add(two)
@@ -97,7 +117,7 @@ fn check_prime(number: Nat, lines: [Line]) {
     // Nothing gets into the set but a true prime, so a later step can rest on any of them.
     invariant every prime in proven { is_prime(prime.value()) }
     invariant every prime: Nat { proven.has(prime) == is_covered(prime, lines[..index]) }
-    invariant is_sound_up_to(lines, index)
+    invariant is_sound_up_to(lines, index, :prime(number))
 
     line = lines[index]
     if step_problem(line, proven) is some(problem) {
@@ -111,6 +131,7 @@ fn check_prime(number: Nat, lines: [Line]) {
 }
 
 fn shows_composite(evidence: Evidence, number: Nat) -> Bool {
+  claim result == is_true_evidence(evidence, number.value())
   claim if result { is_composite(number.value()) }
 
   if evidence is :divisor(divisor) {
@@ -141,10 +162,16 @@ fn shows_composite(evidence: Evidence, number: Nat) -> Bool {
 }
 
 fn check_composite(number: Nat, lines: [Line]) {
+  proved require lines.size > 0 and lines[0] is :heading(_)
   claim if succeeds { is_composite(number.value()) }
+  claim succeeds == proves(lines, :composite(number))
+  claim if fails Fault(fault) { is_first_fault(lines, fault.line_number, :composite(number)) }
 
   var has_evidence = false
   for index in 1..lines.size {
+    invariant has_evidence == any line in lines[..index] { line is :evidence(_) }
+    invariant is_sound_up_to(lines, index, :composite(number))
+
     if lines[index] is :blank { continue }
     line_number = index + 1
     :evidence(evidence) = lines[index] else fail Fault { line_number, problem: :not_evidence }
@@ -164,6 +191,17 @@ pub fn check(text: Str) -> Verdict {
   // Whatever the text is, a verdict that comes back is true.
   claim if succeeds and result is :prime(number) { is_prime(number.value()) }
   claim if succeeds and result is :composite(number) { is_composite(number.value()) }
+
+  // Every sound certificate gets its heading's verdict, and any other gets its first faulty line.
+  claim if certificate.parse(text) returns parsed {
+    if parsed.size > 0 and parsed[0] is :heading(heading) {
+      succeeds == proves(parsed, heading)
+        and (if succeeds { result == heading })
+        and (if fails Fault(fault) { is_first_fault(parsed, fault.line_number, heading) })
+    } else {
+      fails Fault(fault) and fault.line_number == 1
+    }
+  }
 
   lines = certificate.parse(text)
   [:heading(verdict), ..] = lines else fail Fault { line_number: 1, problem: :no_heading }

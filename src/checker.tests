@@ -37,6 +37,12 @@ test "each fault is reported at its line" {
     == "faulty at line 7: expected `step N witness A rest R factors Q Q^E ...`"
 }
 
+test "the verdict has to be on the first line, and later blank lines count in line numbers" {
+  expect check("\n" + million) fails Fault { line_number: 1, problem: :no_heading }
+  expect check("prime 3\n\n \r\ndivisor 3") fails Fault { line_number: 4, problem: :not_a_step }
+  expect check("composite 9\n\n \r\nrubbish") fails Fault { line_number: 4, problem: :not_evidence }
+}
+
 test "of two faults, the first is reported, even if the second is unreadable" {
   expect check(million.replace("rest 2 ", "rest 3 ").replace("rest 334", "rubbish")) fails Fault {
     line_number: 3,
@@ -83,6 +89,8 @@ test "a composite needs evidence, and nothing else" {
   expect outcome("composite 15\n\n") == "faulty at line 1: no evidence follows"
   expect outcome("composite 15\ndivisor 3\ndivisor 4")
     == "faulty at line 3: this isn't a divisor of N that's above 1 and below N"
+  expect outcome("composite 15\nfermat-witness 4\ndivisor 4")
+    == "faulty at line 2: the witness has to be from 1 to N - 1, with witness^(N-1) not 1"
   expect outcome("composite 15\nstep 3 witness 2 rest 1 factors 2")
     == "faulty at line 2: expected `divisor D` or `fermat-witness A`"
 }
