@@ -18,7 +18,9 @@ pub fn quotient(a: Nat, b: Nat) -> Nat { a.div_rem(b)?.quotient else panic("divi
 pub fn remainder(a: Nat, b: Nat) -> Nat { a.div_rem(b)?.remainder else panic("division by zero") }
 
 pub fn power_mod(base: Nat, exponent: Nat, modulus: Nat) -> Nat {
-  big.pow_mod(base, exponent, modulus) else panic("the modulus is zero, or takes terabytes")
+  require not modulus.is_zero()
+
+  big.pow_mod(base, exponent, modulus) else panic("the numbers take terabytes")
 }
 
 // Euclid's algorithm. `Nat.gcd` is faster, but its result isn't proved, so the checker uses this.
@@ -26,7 +28,11 @@ pub fn common_divisor(a: Nat, b: Nat) -> Nat {
   claim result.value() == number_theory.gcd(a.value(), b.value())
 
   var larger = a, smaller = b
-  while not smaller.is_zero() { (larger, smaller) = (smaller, remainder(larger, smaller)) }
+  while not smaller.is_zero() {
+    decreases smaller.value()
+
+    (larger, smaller) = (smaller, remainder(larger, smaller))
+  }
 
   larger
 }

@@ -203,6 +203,11 @@ pub fn check(text: Str) -> Verdict {
     }
   }
 
+  // No text can make it run for ever, or panic unless a number takes terabytes. The only recursion
+  // of ours halves a list.
+  claim terminates
+  claim never panics except [arithmetic.power_mod, "deep recursion"]
+
   lines = certificate.parse(text)
   [:heading(verdict), ..] = lines else fail Fault { line_number: 1, problem: :no_heading }
   match verdict {

@@ -97,7 +97,7 @@ fn build(span: Span, edit rng: Rng, edit chain: List<Nat>) -> Nat {
   search(span, factor.shl(1), edit rng)
 }
 
-spec fn has_length(number: Int, length: Length) -> Bool {
+pub spec fn has_length(number: Int, length: Length) -> Bool {
   match length {
     :digits(count) => power(10, count - 1) <= number < power(10, count)
     :bits(count) => power(2, count - 1) <= number < power(2, count)

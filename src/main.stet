@@ -61,6 +61,15 @@ fn unproven_text(number: Nat, effort: Effort, unfactored: [Part]) -> Text {
 }
 
 fn prove_report(digits: Str, options: Prove) -> Report {
+  // The status is what `check` would say of the text, about the number that was asked for.
+  claim if succeeds {
+    certificate.parse_number(digits.trim()) is some(asked) and match result.status {
+      :prime => checker.check(result.text) == :prime(asked)
+      :composite => checker.check(result.text) == :composite(asked)
+      else => result.status is :unproven
+    }
+  }
+
   number = read_number(digits, "the number")
   if not is_less(one, number) {
     fail BadInput { message: "{number} is neither prime nor composite" }
@@ -79,6 +88,15 @@ fn prove_report(digits: Str, options: Prove) -> Report {
 }
 
 fn generate_report(options: Generate) -> Report {
+  claim if succeeds {
+    result.status is :prime
+      and checker.check(result.text) is :prime(number)
+      and (if options.digits is some(count) {
+        generator.has_length(number.value(), :digits(count))
+      })
+      and (if options.bits is some(count) { generator.has_length(number.value(), :bits(count)) })
+  }
+
   length: generator.Length = match (options.digits, options.bits) {
     (some(count), none) => :digits(count)
     (none, some(count)) => :bits(count)
@@ -94,6 +112,15 @@ fn status_of(verdict: Verdict) -> Status {
 }
 
 fn check_report(text: Str) -> Report {
+  claim if checker.check(text) returns verdict {
+    result.text == "{verdict}\n"
+      and result.status == if verdict is :prime(_) { :prime } else { :composite }
+  }
+
+  claim if checker.check(text) fails checker.Fault(fault) {
+    result.text == "{fault}\n" and result.status is :faulty
+  }
+
   verdict = checker.check(text) catch fault { return Report { status: :faulty, text: "{fault}\n" } }
   Report { status: status_of(verdict), text: "{verdict}\n" }
 }
@@ -102,6 +129,12 @@ fn check_report(text: Str) -> Report {
 fn read_text(path: Path?) -> Text { io.reader_or_stdin(path).read_all().utf8_lossy() }
 
 fn run(command: Command) -> Report {
+  // This covers any command that's added later, too.
+  claim if succeeds and command is not :check(_) {
+    (if result.status is :prime { checker.check(result.text) is :prime(_) })
+      and (if result.status is :composite { checker.check(result.text) is :composite(_) })
+  }
+
   match command {
     :prove(number, options) => prove_report(number else read_text(none), options)
     :generate(options) => generate_report(options)
@@ -114,6 +147,15 @@ fn complain(message: Str) -> u8 {
 }
 
 fn main() -> u8 {
+  // Only a whole report is printed, and the exit code is its status.
+  claim before io.write_stdout(bytes) { last run returned report and bytes == report.text.bytes }
+  claim never uses Stdout except [io.write_stdout, cli.read, cli.report]
+  claim not run called
+    or result == 2
+    or (io.write_stdout returned _
+      and last run returned report
+      and result == report.status.exit_code)
+
   command = cli.read<Command>("pocklington") catch e { return cli.report(e) }
   report = run(command) catch e { return complain("{e}") }
   io.write_stdout(report.text) catch e { return complain("the output is incomplete: {e}") }
