@@ -33,6 +33,11 @@ test "anything else is unreadable" {
   expect parse(line) == [:unreadable]
 }
 
+test "an exponent can be up to 2^63 - 1" {
+  expect parse_factor("2^9223372036854775807")?.exponent == Int.max_value()
+  expect parse_factor("2^9223372036854775808") is none
+}
+
 test "a number may be longer than the library's usual limit" {
   digits = "7".repeat(5_001)
   expect parse_number(digits)?.decimal() == digits

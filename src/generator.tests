@@ -11,6 +11,14 @@ test "a new prime has exactly the bits that were asked for" {
   expect generate(:bits(count), u64(count)).number.bit_length() == count
 }
 
+// `generate` panics at a wrong length, so its claim can't show that a request is met.
+test "every short length gives a prime, whatever the seed" (extra: u8, seed: u64) {
+  digits = 1 + Int(extra) % 40
+  bits = 2 + Int(extra) % 130
+  expect generate(:digits(digits), seed).number.decimal().size == digits
+  expect generate(:bits(bits), seed).number.bit_length() == bits
+}
+
 test "every prime of one digit can come up" {
   expect Set.of(List.filled_by(40, seed => generate(:digits(1), u64(seed)).number))
     == Set.of([small(2), small(3), small(5), small(7)])
@@ -18,6 +26,9 @@ test "every prime of one digit can come up" {
 
 test "the seed decides the prime" {
   expect generate(:digits(30), 1) == generate(:digits(30), 1)
+
+  // on any machine
+  expect generate(:digits(30), 1).number.decimal() == "217182010789136243737189723489"
   expect generate(:digits(30), 1).number != generate(:digits(30), 2).number
 }
 

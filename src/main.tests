@@ -20,6 +20,17 @@ test "prove gives each verdict its own exit code" with scenarios {
   })
 }
 
+test "every composite in the way gets a line" with scenarios {
+  with_tool(() => {
+    expect run_command("prove 945018608585313099977459 --effort 0 --hint 4295229443")
+      == CommandResult {
+        exit_code: 3,
+        stdout: "unproven 945018608585313099977459\neffort 0\n"
+          + "unfactored 4295229443\nunfactored 10000721002073\n",
+      }
+  })
+}
+
 test "the default effort goes beyond trial division, and the most is 7" with scenarios {
   with_tool(() => {
     expect run_command("prove 20001442004147").exit_code == 0
@@ -69,7 +80,15 @@ test "generate prints a certificate that check accepts" with scenarios {
 
 test "generate needs one length that a prime can have" with scenarios {
   with_tool(() => {
-    for options in ["", "--digits 3 --bits 10", "--digits 0", "--bits 1", "--bits -5"] {
+    for options in [
+      "",
+      "--digits 3 --bits 10",
+      "--digits 0",
+      "--bits 1",
+      "--bits -5",
+      "--bits 4294967297",
+      "--digits 4294967297",
+    ] {
       result = run_command("generate {options}".trim())
       expect result.exit_code == 2 and result.stdout == ""
     }

@@ -1,3 +1,5 @@
+import tasks
+
 fn step_of(line: Str) -> Step {
   [:step(step)] = certificate.parse(line) else panic("not a step")
   step
@@ -17,6 +19,14 @@ expect flaw_of("step 1 witness 1 rest 0 factors 2") is not none
 test "a huge exponent is refused without being worked out" {
   expect flaw_of("step 5 witness 2 rest 1 factors 2^9223372036854775807") == :wrong_product
   expect flaw_of("step 1 witness 2 rest 0 factors 2^9223372036854775807") == :wrong_product
+}
+
+test "many powers that are each short enough are refused without being multiplied" {
+  number = one.shl(20_000).add(one)
+  factors = List.filled(2_000, Factor { prime: arithmetic.two, exponent: 20_000 })
+  limits = tasks.Limits { cpu: :total(1s), memory: 1 << 22 }
+  step = Step { number, witness: one, rest: one, factors }
+  expect tasks.isolated(limits: limits, () => find_flaw(step)) == :wrong_product
 }
 
 test "no witness proves the Carmichael number 561 prime" {
