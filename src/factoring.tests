@@ -85,6 +85,15 @@ test "a composite that passed for a prime is filed again, and its primes are cou
   expect shared.expose_one([]) and shared.summary() == "65707^2 131413 | "
 }
 
+test "a divisor starts the curves again, and what it leaves goes on from where it was" {
+  divisor = product_of([:a, :b])
+  rest = product_of([:c, :d])
+  var factoring = Factoring.new(divisor.mul(rest))
+  factoring.composites[0].curves_tried = 40
+  factoring.split(0, divisor)
+  expect factoring.composites == [Part { number: divisor }, Part { number: rest, curves_tried: 40 }]
+}
+
 test "an effort runs its first and last curves, and none of the next level's" {
   // The curve is the first to find the prime, and no other of its level does.
   (prime, curve, effort) = each(

@@ -113,6 +113,13 @@ test "what's unfactored below a composite factor isn't listed, since it's no hel
   expect decide(prime_above(impostor), 0).unfactored() == [impostor]
 }
 
+test "every composite that holds up a factor is listed" {
+  first = small(65_537 * 65_539)
+  second = small(1_000_003 * 10_000_691)
+  number = prime_above(prime_above(first.mul(second)))
+  expect Set.of(decide(number, 0, [first]).unfactored()) == Set.of([first, second])
+}
+
 test "a composite that holds up two factors is listed once" {
   below = small(1_000_003 * 10_000_691)
   first = prime_above(below)
