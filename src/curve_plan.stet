@@ -30,6 +30,7 @@ pub fn curves_up_to(effort: Effort) -> Int { levels[..effort].sum(level => level
 
 // Each prime of the second stage is a multiple of the stride, plus or minus one of the offsets.
 pub data Plan {
+  level: Level,
   multiplier: Nat,  // the product of the prime powers up to the bound
   stride: Int,
   offsets: List<Int>,
@@ -53,6 +54,8 @@ fn highest_power(prime: Int, bound: Int) -> u64 {
 }
 
 pub fn Plan.new(level: Level) -> Plan {
+  claim result.level == level
+
   stride = level.stride
   second_bound = level.bound * second_stage_ratio
   primes = small_primes.below(second_bound + 1)
@@ -77,15 +80,17 @@ pub fn Plan.new(level: Level) -> Plan {
   }
 
   powers = primes[..first_stage].map(prime => highest_power(prime, level.bound))
-  Plan { multiplier: product(powers), stride, offsets, pairs }
+  Plan { level, multiplier: product(powers), stride, offsets, pairs }
 }
 
 // The plans of the levels, each made when it's first needed.
-pub type Plans { made: List<Plan> = [] }
+pub type Plans { pub readonly made: List<Plan> = [] }
+  claim every at, plan in @made { levels.get(at) == plan.level }
 
 pub fn Plans.new() -> Plans { Plans {} }
 
-pub fn Plans.get(edit self, level: Int) -> edit Plan {
+pub fn Plans.make_up_to(edit self, level: Int) {
+  claim @made.size > level
+
   while @made.size <= level { @made.push(Plan.new(levels[@made.size])) }
-  @made[level]
 }

@@ -21,6 +21,11 @@ pub spec fn Part.has_resisted(self, effort: Effort) -> Bool {
 
 // Runs the curves below `end` that the part hasn't had yet, until one finds a divisor.
 fn Part.run_curves(edit self, end: Size, plan: Plan) -> Nat? {
+  // Each level's curves are run with that level's bounds.
+  proved require any level in 0..curve_plan.levels.size {
+    plan.level == curve_plan.levels[level] and end == curve_plan.curves_up_to(level + 1)
+  }
+
   claim @number == old @number
 
   // No curve is counted without having been run.
@@ -158,7 +163,8 @@ pub fn Factoring.split_one(edit self, effort: Effort, edit plans: Plans) -> Bool
     end = curve_plan.curves_up_to(level + 1)
     for at in 0..@composites.size {
       if @composites[at].curves_tried >= end { continue }
-      if @composites[at].run_curves(end, plans.get(level)) is some(divisor) {
+      plans.make_up_to(level)
+      if @composites[at].run_curves(end, plans.made[level]) is some(divisor) {
         @split(at, divisor)
         return true
       }
