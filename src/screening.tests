@@ -55,3 +55,19 @@ test "each round has its own base, which depends on every limb of the number" {
 
   expect bases.size == 4 * 24
 }
+
+// The claims about rounds call `strong_test` themselves, so they'd hold of a weaker test too.
+test "the strong test passes just the bases that the textbook's does" {
+  number = each(9, 25, 65, 91, 97, 561, 1_105, 1_729)
+  for base in 1..number {
+    var power = 1, passes = false
+    for exponent in 1..number - 1 {
+      power = power * base % number
+      times = (number - 1) / exponent
+      if times * exponent != number - 1 or (times & (times - 1)) != 0 { continue }
+      if power == number - 1 or (power == 1 and exponent % 2 == 1) { passes = true }
+    }
+
+    expect (strong_test(small(number), small(base)) is none) == passes
+  }
+}
