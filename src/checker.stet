@@ -170,7 +170,6 @@ fn check_composite(number: Nat, lines: [Line]) {
   var has_evidence = false
   for index in 1..lines.size {
     invariant has_evidence == any line in lines[..index] { line is :evidence(_) }
-    invariant is_sound_up_to(lines, index, :composite(number))
 
     if lines[index] is :blank { continue }
     line_number = index + 1

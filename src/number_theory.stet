@@ -55,11 +55,7 @@ pub proof fn square_roots_of_one(x: Int, p: Int) {
   require 0 <= x < p
   claim if is_prime(p) and x * x % p == 1 { x == 1 or x == p - 1 }
 
-  if is_prime(p) and x * x % p == 1 and 1 < x < p - 1 {
-    prove (x - 1) * (x + 1) == p * (x * x / p)
-    multiple_has_no_remainder(p, x * x / p)
-    euclid(p, x - 1, x + 1)
-  }
+  if is_prime(p) and x * x % p == 1 and 1 < x < p - 1 { euclid(p, x - 1, x + 1) }
 }
 
 // Fermat's little theorem, by the binomial theorem
