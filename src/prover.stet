@@ -1,4 +1,4 @@
-// Searches for a certificate. Nothing here is trusted: each verdict goes through the checker.
+// Searches for a certificate. Nothing here is trusted: each one goes through the checker.
 import big { Nat }
 import ./arithmetic { is_less, minus, one, quotient, two }
 import ./batches
