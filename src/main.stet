@@ -70,6 +70,15 @@ fn prove_report(digits: Str, options: Prove) -> Report {
     }
   }
 
+  // Only the search gives up, and on this number, with the effort that was asked for.
+  claim if succeeds and result.status is :unproven {
+    any prover.decide(tried, spent, _) returned :unproven(parts) {
+      certificate.parse_number(digits.trim()) == tried
+        and spent == (options.effort else prover.default_effort(tried))
+        and result.text == unproven_text(tried, spent, parts)
+    }
+  }
+
   number = read_number(digits, "the number")
   if not is_less(one, number) {
     fail BadInput { message: "{number} is neither prime nor composite" }
