@@ -163,7 +163,7 @@ proof fn prime_divisor_is_large(step: Step, p: Int) {
   period = gcd(n - 1, p - 1)
   number_theory.common_period(a, n - 1, p - 1, p)
   number_theory.divides_gcd(period, n - 1, p - 1)
-  prove period <= p - 1
+  prove period <= p - 1  // It divides p - 1.
   times = (n - 1) / period
   prove period * times == n - 1
 
@@ -173,7 +173,7 @@ proof fn prime_divisor_is_large(step: Step, p: Int) {
   }
 
   cancel_factors(step.factors, rest, times)
-  prove times <= rest
+  prove times <= rest  // It divides the rest.
 
   // So the factors fit in the period, which is below p.
   prove period >= product(step.factors)
