@@ -103,3 +103,8 @@ test "damage never makes the checker hang, or accept another number" (at: u16, b
   said = tasks.isolated(limits: limits, () => outcome(damaged.utf8_lossy()))
   expect said == "prime 1000003" or said.starts_with("faulty at line ")
 }
+
+test "a step for 1 is faulted for that, since its arithmetic is right" {
+  expect outcome("prime 1\nstep 1 witness 1 rest 0 factors {each("2^2", "2")}")
+    == "faulty at line 2: N has to be above 1"
+}
