@@ -44,6 +44,20 @@ pub spec fn meets_conditions(step: Step) -> Bool {
     and every factor in step.factors { settles(a, factor.prime.value(), n) }
 }
 
+// Says that the step really has this flaw.
+spec fn has_flaw(step: Step, flaw: Flaw) -> Bool {
+  n = step.number.value()
+  a = step.witness.value()
+  factored = product(step.factors)
+  match flaw {
+    :wrong_product => n - 1 != factored * step.rest.value()
+    :too_little_factored => (factored + 1) * (factored + 1) <= n
+    :power_is_not_one => n > 1 and power(a, n - 1) % n != 1
+    :shares_a_divisor(prime) => not settles(a, prime.value(), n)
+      and any factor in step.factors { factor.prime == prime }
+  }
+}
+
 // Returns true if `factored`, as a part of `number - 1`, is enough to prove `number` prime.
 pub fn is_enough(factored: Nat, number: Nat) -> Bool {
   least_divisor = factored.add(one)
@@ -94,6 +108,10 @@ fn first_unsettled(raised: Nat, factors: [Factor], number: Nat, origin: ProofOnl
   proved require origin.exponent * primes_of(factors) == number.value() - 1
   claim (result is none)
     == every factor in factors { settles(origin.base, factor.prime.value(), number.value()) }
+  claim if result is some(prime) {
+    not settles(origin.base, prime.value(), number.value())
+      and any factor in factors { factor.prime == prime }
+  }
 
   if factors.is_empty() { return none }
   if factors.size == 1 {
@@ -121,6 +139,9 @@ pub fn find_flaw(step: Step) -> Flaw? {
   // It accepts exactly the steps that meet the theorem's conditions, and never one for a composite.
   claim (result is none) == meets_conditions(step)
   claim if result is none and has_prime_factors(step) { is_prime(step.number.value()) }
+
+  // It never blames a step for something that's right.
+  claim if result is some(flaw) { has_flaw(step, flaw) }
 
   proof product_splits(step.factors)
   prove if meets_conditions(step) and has_prime_factors(step) { is_prime(step.number.value()) } by {
