@@ -22,6 +22,7 @@ fn Problem.message(self) -> Text {
     :no_heading => "expected `prime N` or `composite N`"
     :not_a_step => "expected `step N witness A rest R factors Q Q^E ...`"
     :unproven_factor(factor) => "no earlier step proves the factor {factor} prime"
+    :flawed_step(:below_two) => "N has to be above 1"
     :flawed_step(:wrong_product) => "the rest times the factors isn't N - 1"
     :flawed_step(:too_little_factored) => "the factors are too few: (product + 1)^2 isn't above N"
     :flawed_step(:power_is_not_one) => "witness^(N-1) isn't 1 modulo N"

@@ -11,6 +11,7 @@ import ./certificate { Factor, Step }
 import ./number_theory { gcd, is_prime }
 
 pub type Flaw =
+  | below_two
   | wrong_product
   | too_little_factored
   | power_is_not_one
@@ -50,6 +51,7 @@ spec fn has_flaw(step: Step, flaw: Flaw) -> Bool {
   a = step.witness.value()
   factored = product(step.factors)
   match flaw {
+    :below_two => n < 2
     :wrong_product => n - 1 != factored * step.rest.value()
     :too_little_factored => (factored + 1) * (factored + 1) <= n
     :power_is_not_one => n > 1 and power(a, n - 1) % n != 1
@@ -148,13 +150,13 @@ pub fn find_flaw(step: Step) -> Flaw? {
     pocklington_theorem(step)
   }
 
+  if not is_less(one, step.number) { return :below_two }
   repeats = repeat_product(step.factors, step.number) else return :wrong_product
   primes = prime_product(step.factors)
   factored = primes.mul(repeats)
   if not is_same(factored.mul(step.rest).add(one), step.number) { return :wrong_product }
   if not is_enough(factored, step.number) { return :too_little_factored }
 
-  // This also rules out the number 1, since every power is 0 modulo 1.
   exponent = repeats.mul(step.rest)
   raised = power_mod(step.witness, exponent, step.number)
   spec origin = Power { base: step.witness.value(), exponent: exponent.value() }

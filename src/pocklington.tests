@@ -14,11 +14,13 @@ expect flaw_of("step 65537 witness 3 rest 2 factors 2^16") == :wrong_product
 expect flaw_of("step 65537 witness 3 rest 512 factors 2^7") == :too_little_factored
 expect flaw_of("step 65537 witness 0 rest 1 factors 2^16") == :power_is_not_one
 expect flaw_of("step 65537 witness 2 rest 1 factors 2^16") == :shares_a_divisor(arithmetic.two)
-expect flaw_of("step 1 witness 1 rest 0 factors 2") is not none
+expect flaw_of("step 1 witness 1 rest 0 factors 2") == :below_two
+expect flaw_of("step 0 witness 1 rest 0 factors 2") == :below_two
 
 test "a huge exponent is refused without being worked out" {
   expect flaw_of("step 5 witness 2 rest 1 factors 2^9223372036854775807") == :wrong_product
-  expect flaw_of("step 1 witness 2 rest 0 factors 2^9223372036854775807") == :wrong_product
+  expect flaw_of("step 5 witness 2 rest 0 factors 2^9223372036854775807") == :wrong_product
+  expect flaw_of("step 1 witness 2 rest 0 factors 2^9223372036854775807") == :below_two
 }
 
 test "many powers that are each short enough are refused without being multiplied" {
