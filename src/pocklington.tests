@@ -82,3 +82,9 @@ test "every small step gets the textbook's answer" {
     }
   }
 }
+
+test "a million factors of a small number are refused without being multiplied" {
+  step = step_of("step 5 witness 2 rest 1 factors" + " 2".repeat(1_000_000))
+  limits = tasks.Limits { cpu: :total(1s) }
+  expect tasks.isolated(limits: limits, () => find_flaw(step)) == :wrong_product
+}
