@@ -88,3 +88,24 @@ test "a million factors of a small number are refused without being multiplied" 
   limits = tasks.Limits { cpu: :total(1s) }
   expect tasks.isolated(limits: limits, () => find_flaw(step)) == :wrong_product
 }
+
+test "however its factors overshoot, a step is refused in memory that follows its number" (
+  number_bits: u8,
+  shapes: [(u8, certificate.Exponent?); 3],
+  rest: u8,
+) {
+  kinds = shapes.map(((bits, exponent)) => Factor {
+    prime: one.shl(bits).add(one),
+    exponent: exponent else 1,
+  })
+
+  step = Step {
+    number: one.shl(number_bits).add(one),
+    witness: one,
+    rest: Nat.from_u64(rest),
+    factors: List.filled_by(20_000, at => kinds[at % kinds.size]),
+  }
+
+  limits = tasks.Limits { cpu: :total(1s), memory: 1 << 16 }
+  expect tasks.isolated(limits: limits, () => find_flaw(step)) == :wrong_product
+}
