@@ -76,29 +76,32 @@ fn prime_product(factors: [Factor]) -> Nat {
   total
 }
 
-// Multiplies what `prime_product` leaves out. It gives up as soon as that's sure to be above
-// `limit`, since a few bytes of a hostile exponent could otherwise fill the memory.
-fn repeat_product(factors: [Factor], limit: Nat) -> Nat? {
+// Returns the product of the primes, and the product of what their exponents add to that. It gives
+// up as soon as either is sure to be above `limit`, since a hostile list of factors could otherwise
+// take hours, or fill the memory.
+fn primes_and_repeats(factors: [Factor], limit: Nat) -> (Nat, Nat)? {
   proved require are_above_one(factors)
-  claim if result is some(total) {
-    total.value() == repeats_of(factors)
+  claim if result is some(totals) {
+    totals.0.value() == primes_of(factors) and totals.1.value() == repeats_of(factors)
   } else {
-    repeats_of(factors) > limit.value()
+    primes_of(factors) > limit.value() or repeats_of(factors) > limit.value()
   }
 
-  var total = one
+  var primes = one, repeats = one
   for at, factor in factors {
-    invariant total.value() == repeats_of(factors[..at])
+    invariant primes.value() == primes_of(factors[..at])
+    invariant repeats.value() == repeats_of(factors[..at])
 
-    proof repeats_only_grow(factors, at + 1)
-    repeats = factor.exponent - 1
-    proof long_power_is_larger(factor.prime, repeats, limit)
-    if i128(repeats) * (factor.prime.bit_length() - 1) > limit.bit_length() { return none }
-    total = total.mul(factor.prime.pow(repeats))
-    if is_less(limit, total) { return none }
+    proof products_only_grow(factors, at + 1)
+    extra = factor.exponent - 1
+    proof long_power_is_larger(factor.prime, extra, limit)
+    if i128(extra) * (factor.prime.bit_length() - 1) > limit.bit_length() { return none }
+    primes = primes.mul(factor.prime)
+    repeats = repeats.mul(factor.prime.pow(extra))
+    if is_less(limit, primes) or is_less(limit, repeats) { return none }
   }
 
-  total
+  (primes, repeats)
 }
 
 // Returns the first prime q for which witness^((number-1)/q) - 1 shares a divisor with the number.
@@ -151,8 +154,7 @@ pub fn find_flaw(step: Step) -> Flaw? {
   }
 
   if not is_less(one, step.number) { return :below_two }
-  repeats = repeat_product(step.factors, step.number) else return :wrong_product
-  primes = prime_product(step.factors)
+  (primes, repeats) = primes_and_repeats(step.factors, step.number) else return :wrong_product
   factored = primes.mul(repeats)
   if not is_same(factored.mul(step.rest).add(one), step.number) { return :wrong_product }
   if not is_enough(factored, step.number) { return :too_little_factored }

@@ -37,14 +37,15 @@ proof fn product_splits(factors: [Factor]) {
   }
 }
 
-proof fn repeats_only_grow(factors: [Factor], count: Int) {
+proof fn products_only_grow(factors: [Factor], count: Int) {
   require are_above_one(factors), 1 <= count <= factors.size
+  claim primes_of(factors) >= primes_of(factors[..count])
   claim repeats_of(factors) >= repeats_of(factors[..count])
   claim repeats_of(factors[..count])
     >= power(factors[count - 1].prime.value(), factors[count - 1].exponent - 1)
   decreases factors.size
 
-  if count < factors.size { repeats_only_grow(factors[..factors.size - 1], count) }
+  if count < factors.size { products_only_grow(factors[..factors.size - 1], count) }
 }
 
 proof fn power_has_enough_bits(q: Int, bits: Int, repeats: Int) {
