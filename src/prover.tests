@@ -58,6 +58,11 @@ test "a prime is unproven until the effort is enough" {
   expect decide(small(2 * 1_000_003 * 10_000_691 + 1), 1) is :prime(_)
 }
 
+test "a prime is proved when it takes two factors from the same curve" {
+  // The one curve of level 1 that splits 18628699247 * 140500949437 finds 849097 first.
+  expect decide(nat("31113375640832494017269563163"), 1) is :prime(_)
+}
+
 test "what's unfactored further down the tree is reported" {
   expect decide(small(50 * 20_001_442_004_147 + 1), 0).unfactored()
     == [small(1_000_003 * 10_000_691)]
