@@ -13,6 +13,10 @@ pub inline fn first_find<T: Owned>(
     every index in from..to { attempt(index) is none }
   }
 
+  claim if result is some(first) {
+    from <= first.0 < to and every index in from..first.0 { attempt(index) is none }
+  }
+
   for start in from..to by batch_size {
     var finds = parallel.filled_by(min(batch_size, to - start), k => attempt(start + k))
     for k, find in take finds {

@@ -28,12 +28,12 @@ fn Part.run_curves(edit self, end: Size, plan: Plan) -> Nat? {
 
   claim @number == old @number
 
-  // No curve is counted without having been run.
-  claim if result is none {
-    @curves_tried == end and every index in old @curves_tried..end {
-      curves.find_divisor(@number, index, plan) is none
-    }
+  // A curve is only counted once it has run to its end and found nothing.
+  claim every index in old @curves_tried..@curves_tried {
+    curves.find_divisor(@number, index, plan) is none
   }
+
+  claim if result is none { @curves_tried == end }
 
   number = @number
   found = batches.first_find(@curves_tried, end, curves_at_a_time, index => {

@@ -108,3 +108,21 @@ test "an effort runs its first and last curves, and none of the next level's" {
   expect factoring.composites == [Part { number: whole, curves_tried: curve / 32 * 32 }]
   expect factoring.split_one(effort, edit plans) and factoring.composites.is_empty()
 }
+
+test "no piece of a split counts a curve that would split it" (draws: [u32; 4]) {
+  var whole = one
+  for at, draw in draws {
+    var prime = small((1 << (20 + 4 * at)) + Int(draw))
+    while screening.find_evidence(prime) is not none { prime = prime.add(one) }
+    whole = whole.mul(prime)
+  }
+
+  var factoring = Factoring.new(whole), plans = Plans.new()
+  while factoring.split_one(1, edit plans) {
+    for part in factoring.composites {
+      for index in 0..part.curves_tried {
+        expect curves.find_divisor(part.number, index, plans.made[0]) is none
+      }
+    }
+  }
+}
