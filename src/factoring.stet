@@ -45,7 +45,8 @@ fn Part.run_curves(edit self, end: Size, plan: Plan) -> Nat? {
     return none
   }
 
-  @curves_tried = index + 1
+  // A curve stops at its first find, so this one may still split what that leaves.
+  @curves_tried = index
   divisor
 }
 
