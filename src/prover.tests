@@ -1,3 +1,4 @@
+import tasks
 import ./helpers { is_prime_by_division, nat, small }
 
 fn Outcome.unfactored(self) -> List<Nat> {
@@ -100,6 +101,20 @@ test "a composite factor that passes the screening is listed, and split like any
 test "a composite that passes the screening is never called unproven" {
   (p, q) = impostors[each(0..3)]
   expect decide(small(p * q), each(0, 1)) is :composite(_)
+}
+
+// The p of another impostor. The number below that one resists the first four levels at least.
+const long_p = nat("100000000000000000000000000000000000000000011782959")
+const long_impostor = long_p.mul(minus(long_p.shl(1), one))
+
+// Allows the highest effort, but only the time for its first few levels.
+fn decide_promptly(number: Nat, hints: [Nat] = []) -> Outcome {
+  tasks.isolated(limits: tasks.Limits { cpu: :total(2s) }, () => decide(number, 7, hints))
+}
+
+test "a composite that passes the screening is exposed before the long levels" {
+  expect screening.find_evidence(long_impostor) is none
+  expect decide_promptly(long_impostor) is :composite(_)
 }
 
 test "a composite that the proof found a way round isn't listed" {
