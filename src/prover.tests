@@ -117,6 +117,18 @@ test "a composite that passes the screening is exposed before the long levels" {
   expect decide_promptly(long_impostor) is :composite(_)
 }
 
+test "wherever a composite passes for a prime, it doesn't hold up an easy proof" {
+  impostor_at = each(0..=impostors.size)
+  p = impostors.get(impostor_at).map(primes => small(primes.0)) else long_p
+  var divisor = p.mul(minus(p.shl(1), one))
+  for _ in 0..each(0, 1, 2) { divisor = prime_above(divisor) }
+
+  // The twos make up for `beside`, which would soak up any effort, but not for the divisor too.
+  beside = minus(one.shl(107), one).mul(minus(one.shl(127), one))
+  number = prime_above(divisor.mul(beside).shl(beside.bit_length()))
+  expect decide_promptly(number, [divisor, p]) is :prime(_)
+}
+
 test "a composite that the proof found a way round isn't listed" {
   // The proof of `detour` tries `hard` first, and then does without it.
   hard = small(20_001_442_004_147)
