@@ -24,6 +24,6 @@
 - Verdicts, including "unproven" and "faulty", go to standard output. Only errors go to standard error.
 - Effort is counted in curves and not in time, so `prove`, and `generate` with a seed, print the same on any machine.
 - A number is called unproven only after 24 rounds of the strong test have found no evidence against it.
-- Before giving up, the search gives the factors that it found those 24 rounds too. One that fails is split or listed like any other composite.
+- Before giving up, and before each level above 2, the search has given the number and the factors that it found those 24 rounds. A factor that fails is split or listed like any other composite.
 - An unproven verdict lists at least one composite, each just once, and none that the proof found a way round. Splitting them may bring up others, further down.
 - New primes aren't spread evenly over their length: above 32 bits, the number below each has a prime factor of half its length.

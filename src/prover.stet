@@ -19,6 +19,9 @@ pub type Outcome =
 const witnesses_at_a_time = 4
 const small_witnesses = 8
 
+// Above this level, curves cost too much to spend on a number that only passed the quick rounds.
+const last_quick_effort = 2
+
 fn product(factors: [Factor]) -> Nat {
   var total = one
   for factor in factors { total = total.mul(factor.prime.pow(factor.exponent)) }
@@ -84,7 +87,7 @@ type Attempt {
 
 type Search {
   hints: List<Nat>,
-  most_effort: Effort,
+  thorough_from: Effort,  // the first level that ends with the thorough rounds
   steps: Map<Nat, Step> = Map(),
   stuck: Map<Nat, Attempt> = Map(),
   plans: Plans = Plans.new(),
@@ -105,7 +108,7 @@ fn Search.try_proof(edit self, number: Nat, effort: Effort) -> Bool fails Eviden
     usable = factoring.factors.filter(factor => not unproven.has(factor.prime))
     chosen = choose_factors(usable, number) else {
       if factoring.split_one(effort, edit @plans) { continue }
-      if effort == @most_effort and factoring.expose_one(@hints) { continue }
+      if effort >= @thorough_from and factoring.expose_one(@hints) { continue }
       in_the_way = @obstacles(factoring, effort)
       @stuck[number] = Attempt { factoring, failed_at: effort, in_the_way }
       return false
@@ -171,15 +174,17 @@ fn Search.steps_for(self, number: Nat) -> List<Step> {
 fn look_for_proof(number: Nat, most_effort: Effort, hints: [Nat]) -> Outcome fails Evidence {
   if screening.find_evidence(number) is some(evidence) { fail evidence }
 
+  thorough_from = min(most_effort, last_quick_effort)
+
   // The whole tree gets each level in turn, so a hard branch can't hold up an easy way round it.
-  var search = Search { hints, most_effort }
+  var search = Search { hints, thorough_from }
   for effort in 0..=most_effort {
     if search.try_proof(number, effort) {
       return :prime(certificate.for_prime(number, search.steps_for(number)))
     }
-  }
 
-  if screening.look_harder(number) is some(evidence) { fail evidence }
+    if effort == thorough_from and screening.look_harder(number) is some(evidence) { fail evidence }
+  }
 
   attempt = search.stuck.get(number) else panic("a number that has no step is stuck")
   :unproven(attempt.in_the_way)

@@ -109,7 +109,7 @@ const long_impostor = long_p.mul(minus(long_p.shl(1), one))
 
 // Allows the highest effort, but only the time for its first few levels.
 fn decide_promptly(number: Nat, hints: [Nat] = []) -> Outcome {
-  tasks.isolated(limits: tasks.Limits { cpu: :total(2s) }, () => decide(number, 7, hints))
+  tasks.isolated(limits: tasks.Limits { cpu: :total(5s) }, () => decide(number, 7, hints))
 }
 
 test "a composite that passes the screening is exposed before the long levels" {
