@@ -32,7 +32,6 @@ Command is cli.Cli
 Generate is cli.Cli
 Prove is cli.Cli { effort as "--effort LEVEL", hints as "--hint FACTOR" }
 
-// 0 always means a prime, so a script can rely on it.
 table Status | exit_code: u8 {
   prime      | 0
   composite  | 1
@@ -144,6 +143,27 @@ fn run(command: Command) -> Report {
       and (if result.status is :composite { checker.check(result.text) is :composite(_) })
   }
 
+  // The report is about what was asked, and nothing changes it on the way out.
+  claim if succeeds and command is :prove(operand, options) {
+    any prove_report(digits, used) returned report {
+      report == result
+        and used == options
+        and if operand is some(given) {
+          digits == given
+        } else {
+          last read_text returned input and digits == input
+        }
+    }
+  }
+
+  claim if succeeds and command is :generate(options) {
+    any generate_report(used) returned report { report == result and used == options }
+  }
+
+  claim if succeeds and command is :check(_) {
+    last read_text returned input and result == check_report(input)
+  }
+
   match command {
     :prove(number, options) => prove_report(number else read_text(none), options)
     :generate(options) => generate_report(options)
@@ -164,6 +184,11 @@ fn main() -> u8 {
     or (io.write_stdout returned _
       and last run returned report
       and result == report.status.exit_code)
+
+  // A script can trust an exit code of 0, unless it asked for help.
+  claim if result == 0 {
+    cli.report returned 0 or (last run returned report and report.status is :prime)
+  }
 
   command = cli.read<Command>("pocklington") catch e { return cli.report(e) }
   report = run(command) catch e { return complain("{e}") }
