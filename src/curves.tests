@@ -77,3 +77,25 @@ test "the last curves of the highest effort still find a prime" {
     expect find_divisor(prime.mul(minus(one.shl(127), one)), index, plan) == prime
   }
 }
+
+test "each level's first curve reaches the far end of its second stage" {
+  set_time_limit(120s)
+
+  // The curve's order modulo the prime is 12 times `last`, a prime just below the second bound.
+  (level, prime, last) = each(
+    (0, 239_933, 19_973),
+    (1, 2_399_461, 199_999),
+    (2, 13_199_629, 1_099_741),
+    (3, 59_999_981, 4_999_121),
+    (4, 299_998_157, 24_997_639),
+    (5, 1_199_997_793, 99_995_569),
+    (6, 3_599_994_941, 299_993_627),
+  )
+  index = curve_plan.curves_up_to(level)
+  ring = rings.narrow<1>(small(prime))
+  curve = suyama(ring, small(prime), index) else panic("the curve exists")
+  expect ring.scaled(first_stage(ring, curve, small(12 * last)).z).gcd(small(prime)) == small(prime)
+
+  number = small(prime).mul(minus(one.shl(127), one))
+  expect find_divisor(number, index, Plan.new(curve_plan.levels[level])) == small(prime)
+}

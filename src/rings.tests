@@ -54,6 +54,10 @@ test "both rings agree with plain arithmetic" (
   compare_at_size<1>(modulus, number_of(a), number_of(b), operations)
   compare_at_size<2>(modulus, number_of(a), number_of(b), operations)
   compare_at_size<3>(modulus, number_of(a), number_of(b), operations)
+  compare_at_size<4>(modulus, number_of(a), number_of(b), operations)
+  compare_at_size<5>(modulus, number_of(a), number_of(b), operations)
   compare_at_size<6>(modulus, number_of(a), number_of(b), operations)
+  compare_at_size<7>(modulus, number_of(a), number_of(b), operations)
+  compare_at_size<8>(modulus, number_of(a), number_of(b), operations)
   compare_at_size<9>(modulus, number_of(a), number_of(b), operations)
 }
