@@ -5,6 +5,11 @@
   refinements of Pocklington's theorem need only a third. The spec names Pocklington, so the
   checker takes the plain theorem alone.
 - **What are 0 and 1?** They're neither prime nor composite, so they're refused as bad input.
+- **Should `check` limit what a stranger's certificate can cost?** It has no limit, since one would
+  refuse some sound certificates. A step's time grows with the cube of its number's length, and the
+  whole text is held in memory, with about 110 bytes more for each line, even a blank one.
+- **Should help exit with something other than 0?** It follows the usual custom, so `prove 15 -h`
+  exits with the same code as a prime does.
 
 ## Rules that must always hold
 1. A number is called prime only with a certificate that passes the checker.
@@ -21,6 +26,7 @@
 - `prime 2` is a whole certificate.
 - A number may have leading zeros and spaces around it, but no sign, and there's no limit on its length.
 - An exponent has to be from 1 to 2^63 - 1, and a requested length can be up to 2^32.
+- A byte-order mark is skipped at the start of a certificate, but not before the number that `prove` reads.
 - Verdicts, including "unproven" and "faulty", go to standard output. Only errors go to standard error.
 - Effort is counted in curves and not in time, so `prove`, and `generate` with a seed, print the same on any machine.
 - A number is called unproven only after 24 rounds of the strong test have found no evidence against it.
