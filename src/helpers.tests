@@ -12,3 +12,13 @@ pub fn is_prime_by_division(number: Int) -> Bool {
 
   number >= 2
 }
+
+// V(index) modulo `modulus`, one term at a time.
+pub fn plain_lucas(a: Int, index: Int, modulus: Int) -> Int {
+  var current = 2 % modulus, next = a % modulus
+  for _ in 0..index {
+    (current, next) = (next, (a * next - current).floor_mod(modulus))
+  }
+
+  current
+}
