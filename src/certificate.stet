@@ -6,8 +6,14 @@ pub type Exponent = Int where it >= 1
 
 pub data Factor { prime: Nat, exponent: Exponent = 1 }
 
-// Says that `number - 1` is `rest` times the factors, and that `witness` proves `number` prime.
-pub data Step { number: Nat, witness: Nat, rest: Nat, factors: List<Factor> }
+// Which neighbor of a number a step factors: the number minus 1, or the number plus 1.
+pub table Side | keyword: Str {
+  minus        | "step"
+  plus         | "plus-step"
+}
+
+// Says that the neighbor is `rest` times the factors, and that `witness` proves `number` prime.
+pub data Step { side: Side, number: Nat, witness: Nat, rest: Nat, factors: List<Factor> }
 
 // A reason why a number is composite.
 pub type Evidence =
@@ -26,7 +32,7 @@ pub Factor is Shown {
 
 pub Step is Shown {
   fn text(self) -> Text {
-    var line = "step {@number} witness {@witness} rest {@rest} factors"
+    var line = "{@side.keyword} {@number} witness {@witness} rest {@rest} factors"
     for factor in @factors { line.add(" {factor}") }
     line
   }
@@ -77,10 +83,11 @@ fn parse_words(words: [Str]) -> Line? {
     ["composite", number] => :heading(:composite(try parse_number(number)))
     ["divisor", divisor] => :evidence(:divisor(try parse_number(divisor)))
     ["fermat-witness", base] => :evidence(:fermat(try parse_number(base)))
-    ["step", number, "witness", witness, "rest", rest, "factors", _, ..] => {
+    [keyword, number, "witness", witness, "rest", rest, "factors", _, ..] => {
       var factors = List<Factor>()
       for word in words[7..] { factors.push(try parse_factor(word)) }
       :step(Step {
+        side: try Side.all.first_where(side => side.keyword == keyword),
         number: try parse_number(number),
         witness: try parse_number(witness),
         rest: try parse_number(rest),

@@ -23,6 +23,8 @@ test "anything else is unreadable" {
     "prime 0x7",
     "Prime 7",
     "step 13 witness 2 rest 3 factors",
+    "plus-step 7 witness 3 rest 1 factors",
+    "minus-step 13 witness 2 rest 3 factors 2^2",
     "step 13 witness 2 factors 2^2",
     "step 13 witness 2 rest 3 factors 2^",
     "step 13 witness 2 rest 3 factors 2^0",

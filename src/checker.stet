@@ -1,7 +1,7 @@
 // Checks a whole certificate. It uses nothing of the search that makes one.
 import big { Nat }
 import ./arithmetic { common_divisor, is_less, is_one, is_same, minus, one, power_mod, two }
-import ./certificate { Evidence, Line, Verdict }
+import ./certificate { Evidence, Line, Side, Verdict }
 import ./number_theory { is_composite, is_prime }
 import ./pocklington
 
@@ -9,7 +9,7 @@ pub type Problem =
   | no_heading
   | not_a_step
   | unproven_factor(Nat)
-  | flawed_step(pocklington.Flaw)
+  | flawed_step(Side, pocklington.Flaw)
   | no_step_for_heading
   | not_evidence
   | false_evidence(Evidence)
@@ -22,12 +22,19 @@ fn Problem.message(self) -> Text {
     :no_heading => "expected `prime N` or `composite N`"
     :not_a_step => "expected `step N witness A rest R factors Q Q^E ...`"
     :unproven_factor(factor) => "no earlier step proves the factor {factor} prime"
-    :flawed_step(:below_two) => "N has to be above 1"
-    :flawed_step(:wrong_product) => "the rest times the factors isn't N - 1"
-    :flawed_step(:too_little_factored) => "the factors are too few: (product + 1)^2 isn't above N"
-    :flawed_step(:power_is_not_one) => "witness^(N-1) isn't 1 modulo N"
-    :flawed_step(:shares_a_divisor(prime)) =>
+    :flawed_step(_, :below_two) => "N has to be above 1"
+    :flawed_step(:minus, :wrong_product) => "the rest times the factors isn't N - 1"
+    :flawed_step(:minus, :too_little_factored) =>
+      "the factors are too few: (product + 1)^2 isn't above N"
+    :flawed_step(:minus, :power_is_not_one) => "witness^(N-1) isn't 1 modulo N"
+    :flawed_step(:minus, :shares_a_divisor(prime)) =>
       "witness^((N-1)/{prime}) - 1 has a divisor in common with N"
+    :flawed_step(:plus, :wrong_product) => "the rest times the factors isn't N + 1"
+    :flawed_step(:plus, :too_little_factored) =>
+      "the factors are too few: (product - 1)^2 isn't above N"
+    :flawed_step(:plus, :power_is_not_one) => "V(N+1) isn't 2 modulo N"
+    :flawed_step(:plus, :shares_a_divisor(prime)) =>
+      "V((N+1)/{prime}) - 2 has a divisor in common with N"
     :no_step_for_heading => "no step proves this number"
     :not_evidence => "expected `divisor D` or `fermat-witness A`"
     :false_evidence(:divisor(_)) => "this isn't a divisor of N that's above 1 and below N"
@@ -103,7 +110,7 @@ fn step_problem(line: Line, proven: Set<Nat>) -> Problem? {
     if not proven.has(factor.prime) { return :unproven_factor(factor.prime) }
   }
 
-  :flawed_step(try pocklington.find_flaw(step))
+  :flawed_step(step.side, try pocklington.find_flaw(step))
 }
 
 fn check_prime(number: Nat, lines: [Line]) {

@@ -46,7 +46,7 @@ test "the verdict has to be on the first line, and later blank lines count in li
 test "of two faults, the first is reported, even if the second is unreadable" {
   expect check(million.replace("rest 2 ", "rest 3 ").replace("rest 334", "rubbish")) fails Fault {
     line_number: 3,
-    problem: :flawed_step(:wrong_product),
+    problem: :flawed_step(:minus, :wrong_product),
   }
 }
 
@@ -107,4 +107,45 @@ test "damage never makes the checker hang, or accept another number" (at: u16, b
 test "a step for 1 is faulted for that, since its arithmetic is right" {
   expect outcome("prime 1\nstep 1 witness 1 rest 0 factors {each("2^2", "2")}")
     == "faulty at line 2: N has to be above 1"
+}
+
+const mixed = """
+  prime 1613
+  step 17 witness 3 rest 1 factors 2^4
+  plus-step 67 witness 3 rest 4 factors 17
+  step 269 witness 2 rest 4 factors 67
+  plus-step 1613 witness 3 rest 6 factors 269
+  """
+
+test "either kind of step may rest on the other, or settle the first line" {
+  expect outcome(mixed) == "prime 1613"
+  expect outcome(mixed.replace("prime 1613", "prime 269")) == "prime 269"
+
+  mersenne = "170141183460469231731687303715884105727"
+  expect outcome("prime {mersenne}\nplus-step {mersenne} witness 3 rest 1 factors 2^127\n")
+    == "prime {mersenne}"
+}
+
+test "a plus-step is faulted for the first condition that it breaks" {
+  three = "step 3 witness 2 rest 1 factors 2"
+  expect outcome("prime 1\nplus-step 1 witness 3 rest 1 factors 2 7 3")
+    == "faulty at line 2: no earlier step proves the factor 7 prime"
+  expect outcome("prime 1\nplus-step 1 witness 3 rest 1 factors 2")
+    == "faulty at line 2: N has to be above 1"
+  expect outcome(mixed.replace("step 269", "plus-step 269"))
+    == "faulty at line 4: the rest times the factors isn't N + 1"
+  expect outcome("prime 71\n{three}\nplus-step 71 witness 5 rest 8 factors 3^2\n")
+    == "faulty at line 3: the factors are too few: (product - 1)^2 isn't above N"
+  expect outcome("prime 47\nplus-step 47 witness 4 rest 3 factors 2^4\n")
+    == "faulty at line 2: V(N+1) isn't 2 modulo N"
+  expect outcome("prime 47\n{three}\n\nplus-step 47 witness 7 rest 1 factors 3 2^4\n")
+    == "faulty at line 4: V((N+1)/3) - 2 has a divisor in common with N"
+}
+
+test "the other rules for steps apply to a plus-step" {
+  seven = "plus-step 7 witness 3 rest 1 factors 2^3"
+  expect check("prime 11\n{seven}") fails Fault { line_number: 1, problem: :no_step_for_heading }
+  expect check("composite 15\n{seven}") fails Fault { line_number: 2, problem: :not_evidence }
+  expect check("prime 7\n{seven}^1") fails Fault { line_number: 2, problem: :not_a_step }
+  expect check("prime 7\n{seven}\n{seven} 2") fails Fault { line_number: 3, .. }
 }

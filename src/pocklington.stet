@@ -3,11 +3,18 @@
 // Let n - 1 be F * rest, where F is the product of the factors. Suppose that a^(n-1) is 1 modulo n,
 // and that a^((n-1)/q) - 1 has no divisor in common with n, for each prime q of F. Then every prime
 // that divides n is above F. So if (F + 1)^2 > n, then n is prime.
+//
+// A plus-step is the same with n + 1, and with the powers of an x for which x + 1/x is a. The Lucas
+// term V(k) = x^k + x^-k stands in for x^k, so 2 stands in for 1. Every prime that divides n is
+// then at least F - 1.
 part proofs/pocklington
 
 import big { Nat, power }
-import ./arithmetic { common_divisor, is_less, is_one, is_same, minus, one, power_mod }
-import ./certificate { Factor, Step }
+import ./arithmetic {
+  common_divisor, is_less, is_one, is_same, minus, one, power_mod, remainder, two,
+}
+import ./certificate { Factor, Side, Step }
+import ./lucas
 import ./number_theory { gcd, is_prime }
 
 pub type Flaw =
@@ -25,9 +32,43 @@ pub spec fn product(factors: [Factor]) -> Int {
   product(factors[..factors.size - 1]) * power(last.prime.value(), last.exponent)
 }
 
-// Says that a^((n-1)/q) - 1 has no divisor in common with n.
-pub spec fn settles(a: Int, q: Int, n: Int) -> Bool {
-  q > 0 and n > 0 and gcd(power(a, (n - 1) / q) % n + n - 1, n) == 1
+// The number that a step for n factors.
+pub spec fn beside(side: Side, n: Int) -> Int {
+  match side {
+    :minus => n - 1
+    :plus => n + 1
+  }
+}
+
+// a^k or V(k), modulo n.
+spec fn reduced_power(side: Side, a: Int, k: Int, n: Int) -> Int {
+  require n > 0
+
+  match side {
+    :minus => power(a, k) % n
+    :plus => lucas.term(a, k).floor_mod(n)
+  }
+}
+
+// a^0 or V(0).
+spec fn unit(side: Side) -> Int {
+  match side {
+    :minus => 1
+    :plus => 2
+  }
+}
+
+// A sound step shows that no prime below this divides its number.
+spec fn least_divisor(side: Side, factored: Int) -> Int {
+  match side {
+    :minus => factored + 1
+    :plus => factored - 1
+  }
+}
+
+// Says that a^((n-1)/q) - 1, or V((n+1)/q) - 2, has no divisor in common with n.
+pub spec fn settles(side: Side, a: Int, q: Int, n: Int) -> Bool {
+  q > 0 and n > 0 and gcd(reduced_power(side, a, beside(side, n) / q, n) + n - unit(side), n) == 1
 }
 
 pub spec fn has_prime_factors(step: Step) -> Bool {
@@ -35,35 +76,69 @@ pub spec fn has_prime_factors(step: Step) -> Bool {
 }
 
 pub spec fn meets_conditions(step: Step) -> Bool {
+  side = step.side
   n = step.number.value()
   a = step.witness.value()
   factored = product(step.factors)
   n > 1
-    and n - 1 == factored * step.rest.value()
-    and (factored + 1) * (factored + 1) > n
-    and power(a, n - 1) % n == 1
-    and every factor in step.factors { settles(a, factor.prime.value(), n) }
+    and beside(side, n) == factored * step.rest.value()
+    and least_divisor(side, factored) * least_divisor(side, factored) > n
+    and reduced_power(side, a, beside(side, n), n) == unit(side) % n
+    and every factor in step.factors { settles(side, a, factor.prime.value(), n) }
 }
 
 // Says that the step really has this flaw.
 spec fn has_flaw(step: Step, flaw: Flaw) -> Bool {
+  side = step.side
   n = step.number.value()
   a = step.witness.value()
   factored = product(step.factors)
   match flaw {
     :below_two => n < 2
-    :wrong_product => n - 1 != factored * step.rest.value()
-    :too_little_factored => (factored + 1) * (factored + 1) <= n
-    :power_is_not_one => n > 1 and power(a, n - 1) % n != 1
-    :shares_a_divisor(prime) => not settles(a, prime.value(), n)
+    :wrong_product => beside(side, n) != factored * step.rest.value()
+    :too_little_factored => least_divisor(side, factored) * least_divisor(side, factored) <= n
+    :power_is_not_one => n > 1 and reduced_power(side, a, beside(side, n), n) != unit(side) % n
+    :shares_a_divisor(prime) => not settles(side, a, prime.value(), n)
       and any factor in step.factors { factor.prime == prime }
   }
 }
 
-// Returns true if `factored`, as a part of `number - 1`, is enough to prove `number` prime.
-pub fn is_enough(factored: Nat, number: Nat) -> Bool {
-  least_divisor = factored.add(one)
-  is_less(number, least_divisor.mul(least_divisor))
+pub fn neighbor(side: Side, number: Nat) -> Nat {
+  claim result.value() == beside(side, number.value())
+
+  match side {
+    :minus => minus(number, one)
+    :plus => number.add(one)
+  }
+}
+
+fn raise(side: Side, base: Nat, exponent: Nat, number: Nat) -> Nat {
+  proved require number.value() > 1
+  claim result.value() == reduced_power(side, base.value(), exponent.value(), number.value())
+
+  match side {
+    :minus => power_mod(base, exponent, number)
+    :plus => lucas.term_mod(base, exponent, number)
+  }
+}
+
+fn zeroth_power(side: Side) -> Nat {
+  claim result.value() == unit(side)
+
+  match side {
+    :minus => one
+    :plus => two
+  }
+}
+
+// Returns true if `factored`, as a part of the neighbor, is enough to prove `number` prime.
+pub fn is_enough(side: Side, factored: Nat, number: Nat) -> Bool {
+  least = match side {
+    :minus => factored.add(one)
+    :plus => minus(factored, one)
+  }
+
+  is_less(number, least.mul(least))
 }
 
 // Multiplies the primes, without their exponents.
@@ -104,17 +179,25 @@ fn primes_and_repeats(factors: [Factor], limit: Nat) -> (Nat, Nat)? {
   (primes, repeats)
 }
 
-// Returns the first prime q for which witness^((number-1)/q) - 1 shares a divisor with the number.
-// `raised` is the witness raised to `number - 1` over all of these primes. Each half of them gets
-// the power that leaves out only its own, so k primes cost log k long powers, and not k.
-fn first_unsettled(raised: Nat, factors: [Factor], number: Nat, origin: ProofOnly<Power>) -> Nat? {
+// Returns the first prime that the witness doesn't settle. `raised` is the witness raised to the
+// neighbor over all of these primes. Each half of them gets the power that leaves out only its own,
+// so k primes cost log k long powers, and not k.
+fn first_unsettled(
+  side: Side,
+  raised: Nat,
+  factors: [Factor],
+  number: Nat,
+  origin: ProofOnly<Power>,
+) -> Nat? {
   proved require are_above_one(factors), number.value() > 1, origin.base >= 0, origin.exponent >= 0
-  proved require raised.value() == power(origin.base, origin.exponent) % number.value()
-  proved require origin.exponent * primes_of(factors) == number.value() - 1
-  claim (result is none)
-    == every factor in factors { settles(origin.base, factor.prime.value(), number.value()) }
+  proved require raised.value() == reduced_power(side, origin.base, origin.exponent, number.value())
+  proved require origin.exponent * primes_of(factors) == beside(side, number.value())
+  claim (result is none) == every factor in factors {
+    settles(side, origin.base, factor.prime.value(), number.value())
+  }
+
   claim if result is some(prime) {
-    not settles(origin.base, prime.value(), number.value())
+    not settles(side, origin.base, prime.value(), number.value())
       and any factor in factors { factor.prime == prime }
   }
 
@@ -122,20 +205,21 @@ fn first_unsettled(raised: Nat, factors: [Factor], number: Nat, origin: ProofOnl
   if factors.size == 1 {
     prove primes_of(factors) == factors[0].prime.value()
     proof number_theory.multiple_has_no_remainder(factors[0].prime.value(), origin.exponent)
-    less_one = raised.add(minus(number, one))  // Adding `number` keeps it from going below 0.
-    return if is_one(common_divisor(less_one, number)) { none } else { factors[0].prime }
+
+    // Adding `number` keeps it from going below 0.
+    less_unit = raised.add(minus(number, zeroth_power(side)))
+    return if is_one(common_divisor(less_unit, number)) { none } else { factors[0].prime }
   }
 
   left = factors[..factors.size / 2]
   right = factors[factors.size / 2..]
-  proof halves_share_the_primes(factors, factors.size / 2, origin, number.value())
-  for_left = power_mod(raised, prime_product(right), number)
-  if first_unsettled(for_left, left, number, proof_only(origin.raised_to(right))) is some(prime) {
-    return prime
-  }
+  proof halves_share_the_primes(side, factors, factors.size / 2, origin, number.value())
+  for_left = raise(side, raised, prime_product(right), number)
+  in_left = first_unsettled(side, for_left, left, number, proof_only(origin.raised_to(right)))
+  if in_left is some(prime) { return prime }
 
-  for_right = power_mod(raised, prime_product(left), number)
-  first_unsettled(for_right, right, number, proof_only(origin.raised_to(left)))
+  for_right = raise(side, raised, prime_product(left), number)
+  first_unsettled(side, for_right, right, number, proof_only(origin.raised_to(left)))
 }
 
 pub fn find_flaw(step: Step) -> Flaw? {
@@ -154,21 +238,24 @@ pub fn find_flaw(step: Step) -> Flaw? {
   }
 
   if not is_less(one, step.number) { return :below_two }
-  (primes, repeats) = primes_and_repeats(step.factors, step.number) else return :wrong_product
+  side = step.side
+  whole = neighbor(side, step.number)
+  (primes, repeats) = primes_and_repeats(step.factors, whole) else return :wrong_product
   factored = primes.mul(repeats)
-  if not is_same(factored.mul(step.rest).add(one), step.number) { return :wrong_product }
-  if not is_enough(factored, step.number) { return :too_little_factored }
+  if not is_same(factored.mul(step.rest), whole) { return :wrong_product }
+  if not is_enough(side, factored, step.number) { return :too_little_factored }
 
   exponent = repeats.mul(step.rest)
-  raised = power_mod(step.witness, exponent, step.number)
+  raised = raise(side, step.witness, exponent, step.number)
   spec origin = Power { base: step.witness.value(), exponent: exponent.value() }
-  prove origin.exponent * primes.value() == step.number.value() - 1
-  proof number_theory.power_of_reduced_power(
-    origin.base,
-    origin.exponent,
-    primes.value(),
-    step.number.value(),
+  prove origin.exponent * primes.value() == whole.value()
+  proof powers_compose(side, origin.base, origin.exponent, primes.value(), step.number.value())
+  full_power = raise(side, raised, primes, step.number)
+  if not is_same(full_power, remainder(zeroth_power(side), step.number)) {
+    return :power_is_not_one
+  }
+
+  :shares_a_divisor(
+    try first_unsettled(side, raised, step.factors, step.number, proof_only(origin))
   )
-  if not is_one(power_mod(raised, primes, step.number)) { return :power_is_not_one }
-  :shares_a_divisor(try first_unsettled(raised, step.factors, step.number, proof_only(origin)))
 }

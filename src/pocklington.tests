@@ -1,4 +1,5 @@
 import tasks
+import ./helpers { is_prime_by_division, plain_lucas, small }
 
 fn step_of(line: Str) -> Step {
   [:step(step)] = certificate.parse(line) else panic("not a step")
@@ -20,6 +21,7 @@ expect flaw_of("step 0 witness 1 rest 0 factors 2") == :below_two
 test "a huge exponent is refused without being worked out" {
   expect flaw_of("step 5 witness 2 rest 1 factors 2^9223372036854775807") == :wrong_product
   expect flaw_of("step 5 witness 2 rest 0 factors 2^9223372036854775807") == :wrong_product
+  expect flaw_of("plus-step 7 witness 3 rest 1 factors 2^9223372036854775807") == :wrong_product
   expect flaw_of("step 1 witness 2 rest 0 factors 2^9223372036854775807") == :below_two
 }
 
@@ -27,7 +29,7 @@ test "many powers that are each short enough are refused without being multiplie
   number = one.shl(20_000).add(one)
   factors = List.filled(2_000, Factor { prime: arithmetic.two, exponent: 20_000 })
   limits = tasks.Limits { cpu: :total(1s), memory: 1 << 22 }
-  step = Step { number, witness: one, rest: one, factors }
+  step = Step { side: :minus, number, witness: one, rest: one, factors }
   expect tasks.isolated(limits: limits, () => find_flaw(step)) == :wrong_product
 }
 
@@ -83,6 +85,51 @@ test "every small step gets the textbook's answer" {
   }
 }
 
+// The conditions for a plus-step, in the order that README.md gives them.
+fn plain_plus_flaw(number: Int, witness: Int, rest: Int, primes: [Int]) -> Flaw? {
+  var factored = 1
+  for prime in primes { factored *= prime }
+  if number <= 1 { return :below_two }
+  if number + 1 != rest * factored { return :wrong_product }
+  if (factored - 1) * (factored - 1) <= number { return :too_little_factored }
+  if (plain_lucas(witness, number + 1, number) - 2) % number != 0 { return :power_is_not_one }
+  unsettled = try primes.first_where(prime => {
+    (plain_lucas(witness, (number + 1) / prime, number) - 2).gcd(number) != 1
+  })
+
+  :shares_a_divisor(small(unsettled))
+}
+
+test "every small plus-step gets the plain answer, and none for a composite passes" {
+  for number in 0..120 {
+    for factored in 2..=number + 2 {
+      rest = (number + 1) / factored
+      primes = plain_factors(factored).reversed()
+      factors = primes.map(prime => Factor { prime: small(prime) })
+      for witness in 0..12 {
+        flaw = find_flaw(Step {
+          side: :plus,
+          number: small(number),
+          witness: small(witness),
+          rest: small(rest),
+          factors,
+        })
+
+        expect flaw == plain_plus_flaw(number, witness, rest, primes)
+        expect flaw is not none or is_prime_by_division(number)
+      }
+    }
+  }
+}
+
+test "no witness proves the product of twin primes, which the other side's bound would let through" {
+  // 323 is 17 * 19, and 324 is 18^2.
+  for witness in 0..323 {
+    expect flaw_of("plus-step 323 witness {witness} rest 18 factors 2 3^2") == :too_little_factored
+    expect flaw_of("plus-step 323 witness {witness} rest 1 factors 2^2 3^4") is not none
+  }
+}
+
 test "a million factors of a small number are refused without being multiplied" {
   step = step_of("step 5 witness 2 rest 1 factors" + " 2".repeat(1_000_000))
   limits = tasks.Limits { cpu: :total(1s) }
@@ -90,6 +137,7 @@ test "a million factors of a small number are refused without being multiplied" 
 }
 
 test "however its factors overshoot, a step is refused in memory that follows its number" (
+  side: Side,
   number_bits: u8,
   shapes: [(u8, certificate.Exponent?); 3],
   rest: u8,
@@ -100,6 +148,7 @@ test "however its factors overshoot, a step is refused in memory that follows it
   })
 
   step = Step {
+    side,
     number: one.shl(number_bits).add(one),
     witness: one,
     rest: Nat.from_u64(rest),

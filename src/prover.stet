@@ -32,11 +32,11 @@ fn product(factors: [Factor]) -> Nat {
 // largest primes that it can, since those have the longest proofs.
 fn choose_factors(take factors: List<Factor>, number: Nat) -> List<Factor>? {
   var factored = product(factors)
-  if factors.is_empty() or not pocklington.is_enough(factored, number) { return none }
+  if factors.is_empty() or not pocklington.is_enough(:minus, factored, number) { return none }
   factors.sort_with((a, b) => is_less(a.prime, b.prime))
   for at in reverse 0..factors.size {
     without = quotient(factored, product(factors[at..at + 1]))
-    if factors.size > 1 and pocklington.is_enough(without, number) {
+    if factors.size > 1 and pocklington.is_enough(:minus, without, number) {
       factored = without
       _ = factors.remove(at)
     }
@@ -62,7 +62,7 @@ fn find_step(number: Nat, factors: List<Factor>) -> Step fails Evidence {
   loop {
     to = from + witnesses_at_a_time
     found = batches.first_find(from, to, witnesses_at_a_time, index => {
-      step = Step { number, witness: candidate_witness(number, index), rest, factors }
+      step = Step { side: :minus, number, witness: candidate_witness(number, index), rest, factors }
       if pocklington.find_flaw(step) is none { some(step) } else { none }
     })
 

@@ -82,18 +82,28 @@ proof fn primes_split(factors: [Factor], at: Int) {
   }
 }
 
-proof fn halves_share_the_primes(factors: [Factor], at: Int, origin: Power, n: Int) {
+proof fn powers_compose(side: Side, a: Int, j: Int, k: Int, n: Int) {
+  require a >= 0, j >= 0, k >= 0, n > 0
+  claim reduced_power(side, reduced_power(side, a, j, n), k, n) == reduced_power(side, a, j * k, n)
+
+  number_theory.power_of_reduced_power(a, j, k, n)
+}
+
+proof fn halves_share_the_primes(side: Side, factors: [Factor], at: Int, origin: Power, n: Int) {
   require 0 <= at <= factors.size, origin.base >= 0, origin.exponent >= 0, n > 1
-  require origin.exponent * primes_of(factors) == n - 1
-  claim origin.raised_to(factors[at..]).exponent * primes_of(factors[..at]) == n - 1
-  claim origin.raised_to(factors[..at]).exponent * primes_of(factors[at..]) == n - 1
-  claim power(power(origin.base, origin.exponent) % n, primes_of(factors[..at])) % n
-    == power(origin.base, origin.exponent * primes_of(factors[..at])) % n
-  claim power(power(origin.base, origin.exponent) % n, primes_of(factors[at..])) % n
-    == power(origin.base, origin.exponent * primes_of(factors[at..])) % n
+  require origin.exponent * primes_of(factors) == beside(side, n)
+
+  spec raised = reduced_power(side, origin.base, origin.exponent, n)
+  claim origin.raised_to(factors[at..]).exponent * primes_of(factors[..at]) == beside(side, n)
+  claim origin.raised_to(factors[..at]).exponent * primes_of(factors[at..]) == beside(side, n)
+  claim reduced_power(side, raised, primes_of(factors[..at]), n)
+    == reduced_power(side, origin.base, origin.exponent * primes_of(factors[..at]), n)
+  claim reduced_power(side, raised, primes_of(factors[at..]), n)
+    == reduced_power(side, origin.base, origin.exponent * primes_of(factors[at..]), n)
 
   primes_split(factors, at)
-  number_theory.power_of_reduced_power(origin.base, origin.exponent, primes_of(factors[..at]), n)
+  powers_compose(side, origin.base, origin.exponent, primes_of(factors[..at]), n)
+  powers_compose(side, origin.base, origin.exponent, primes_of(factors[at..]), n)
 }
 
 // The theorem
@@ -134,7 +144,7 @@ proof fn cancel_factors(factors: [Factor], rest: Int, k: Int) {
 // A witness that settles q can't reach 1, modulo a divisor p of n, in a period that fits into n - 1
 // a multiple of q times.
 proof fn period_keeps_prime(a: Int, q: Int, n: Int, p: Int, period: Int, times: Int) {
-  require a >= 0, q > 1, n > 1, p > 1, n % p == 0, settles(a, q, n)
+  require a >= 0, q > 1, n > 1, p > 1, n % p == 0, settles(:minus, a, q, n)
   require period > 0, times > 0, period * times == n - 1, power(a, period) % p == 1
   claim times % q != 0
 
