@@ -120,7 +120,7 @@ pub fn generate(length: Length, seed: u64) -> NewPrime {
     }
 
     // This only goes round again if a composite passed for a prime.
-    if prover.decide(number, 0, chain) is :prime(certificate) {
+    if prover.decide(number, 0, chain, :minus_only) is :prime(certificate) {
       return NewPrime { number, certificate }
     }
   }

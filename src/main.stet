@@ -19,7 +19,12 @@ type Command =
 
 data Prove {
   effort: Effort?,    // how hard to factor; by default up to 4, and less for long numbers
-  hints: List<Text>,  // a known factor of the number less 1, or of any that the proof needs
+  hints: List<Text>,  // a known factor of the number plus or minus 1, or of any that's needed
+  minus_only: Bool,   // factor only the number below each prime, so that there's no plus-step
+}
+
+fn Prove.sides(self) -> prover.Sides {
+  if @minus_only { :minus_only } else { :both }
 }
 
 data Generate {
@@ -69,11 +74,13 @@ fn prove_report(digits: Str, options: Prove) -> Report {
     }
   }
 
-  // Only the search gives up, and on this number, with the effort that was asked for.
+  // Only the search gives up, and on this number, with the effort and the sides that were asked
+  // for.
   claim if succeeds and result.status is :unproven {
-    any prover.decide(tried, spent, _) returned :unproven(parts) {
+    any prover.decide(tried, spent, _, sides) returned :unproven(parts) {
       certificate.parse_number(digits.trim()) == tried
         and spent == (options.effort else prover.default_effort(tried))
+        and (sides is :minus_only) == options.minus_only
         and result.text == unproven_text(tried, spent, parts)
     }
   }
@@ -85,7 +92,7 @@ fn prove_report(digits: Str, options: Prove) -> Report {
 
   effort = options.effort else prover.default_effort(number)
   hints = options.hints.map(hint => read_number(hint, "a hint"))
-  match prover.decide(number, effort, hints) {
+  match prover.decide(number, effort, hints, options.sides()) {
     :prime(text) => Report { status: :prime, text }
     :composite(text) => Report { status: :composite, text }
     :unproven(unfactored) => Report {

@@ -13,7 +13,7 @@ test "prove gives each verdict its own exit code" with scenarios {
     expect run_command("prove", input: " 013\r\n") == CommandResult { stdout: thirteen }
     expect run_command("prove 15")
       == CommandResult { exit_code: 1, stdout: "composite 15\ndivisor 3\n" }
-    expect run_command("prove 20001442004147 --effort 0") == CommandResult {
+    expect run_command("prove 20001442004147 --effort 0 --minus-only") == CommandResult {
       exit_code: 3,
       stdout: "unproven 20001442004147\neffort 0\nunfactored 10000721002073\n",
     }
@@ -22,7 +22,7 @@ test "prove gives each verdict its own exit code" with scenarios {
 
 test "every composite in the way gets a line" with scenarios {
   with_tool(() => {
-    expect run_command("prove 945018608585313099977459 --effort 0 --hint 4295229443")
+    expect run_command("prove 945018608585313099977459 --effort 0 --hint 4295229443 --minus-only")
       == CommandResult {
         exit_code: 3,
         stdout: "unproven 945018608585313099977459\neffort 0\n"
@@ -31,9 +31,24 @@ test "every composite in the way gets a line" with scenarios {
   })
 }
 
+test "prove tries both sides, unless it's told not to" with scenarios {
+  with_tool(() => {
+    proof = run_command("prove 20001442004147 --effort 0")
+    expect proof.exit_code == 0 and proof.stdout.contains("plus-step 20001442004147 ")
+    expect run_command("check", input: proof.stdout)
+      == CommandResult { stdout: "prime 20001442004147\n" }
+    expect run_command("prove 5952800463308374667 --effort 0") == CommandResult {
+      exit_code: 3,
+      stdout: "unproven 5952800463308374667\neffort 0\n"
+        + "unfactored 2976400231654187333\nunfactored 496066705275697889\n",
+    }
+  })
+}
+
 test "the default effort goes beyond trial division, and the most is 7" with scenarios {
   with_tool(() => {
-    expect run_command("prove 20001442004147").exit_code == 0
+    expect run_command("prove 20001442004147 --minus-only").exit_code == 0
+    expect run_command("prove 5952800463308374667").exit_code == 0
     expect run_command("prove 13 --effort 7") == CommandResult { stdout: thirteen }
     expect run_command("prove 13 --effort 8").exit_code == 2
   })
@@ -41,8 +56,9 @@ test "the default effort goes beyond trial division, and the most is 7" with sce
 
 test "a hint can stand in for effort, and a false one does no harm" with scenarios {
   with_tool(() => {
-    expect run_command("prove 20001442004147 --effort 0 --hint 12 --hint 1000003").exit_code == 0
-    expect run_command("prove 20001442004147 --effort 0 --hint 1000033").exit_code == 3
+    command = "prove 20001442004147 --effort 0 --minus-only"
+    expect run_command("{command} --hint 12 --hint 1000003").exit_code == 0
+    expect run_command("{command} --hint 1000033").exit_code == 3
     expect run_command("prove 13 --hint x") == CommandResult {
       exit_code: 2,
       stderr: "pocklington: a hint has to be a whole number, in decimal digits\n",

@@ -1,8 +1,8 @@
 // Searches for a certificate. Nothing here is trusted: each one goes through the checker.
 import big { Nat }
-import ./arithmetic { is_less, minus, one, quotient, two }
+import ./arithmetic { is_less, one, quotient, two }
 import ./batches
-import ./certificate { Evidence, Factor, Step, Verdict }
+import ./certificate { Evidence, Factor, Side, Step, Verdict }
 import ./checker
 import ./curve_plan { Effort, Plans }
 import ./factoring { Factoring, Part }
@@ -15,6 +15,9 @@ pub type Outcome =
   | prime(certificate: Text)
   | composite(certificate: Text)
   | unproven(unfactored: List<Part>)  // The composites whose factors might have given a proof.
+
+// Which neighbors of its primes a proof may use.
+pub type Sides = minus_only | both
 
 const witnesses_at_a_time = 4
 const small_witnesses = 8
@@ -30,13 +33,13 @@ fn product(factors: [Factor]) -> Nat {
 
 // Returns factors that are enough for a step, or none if even all of them aren't. It leaves out the
 // largest primes that it can, since those have the longest proofs.
-fn choose_factors(take factors: List<Factor>, number: Nat) -> List<Factor>? {
+fn choose_factors(side: Side, take factors: List<Factor>, number: Nat) -> List<Factor>? {
   var factored = product(factors)
-  if factors.is_empty() or not pocklington.is_enough(:minus, factored, number) { return none }
+  if factors.is_empty() or not pocklington.is_enough(side, factored, number) { return none }
   factors.sort_with((a, b) => is_less(a.prime, b.prime))
   for at in reverse 0..factors.size {
     without = quotient(factored, product(factors[at..at + 1]))
-    if factors.size > 1 and pocklington.is_enough(:minus, without, number) {
+    if factors.size > 1 and pocklington.is_enough(side, without, number) {
       factored = without
       _ = factors.remove(at)
     }
@@ -56,13 +59,13 @@ fn candidate_witness(number: Nat, index: Int) -> Nat {
 }
 
 // A prime has plenty of witnesses. A composite has none, and then this fails with the evidence.
-fn find_step(number: Nat, factors: List<Factor>) -> Step fails Evidence {
-  rest = quotient(minus(number, one), product(factors))
+fn find_step(side: Side, number: Nat, factors: List<Factor>) -> Step fails Evidence {
+  rest = quotient(pocklington.neighbor(side, number), product(factors))
   var from = 0
   loop {
     to = from + witnesses_at_a_time
     found = batches.first_find(from, to, witnesses_at_a_time, index => {
-      step = Step { side: :minus, number, witness: candidate_witness(number, index), rest, factors }
+      step = Step { side, number, witness: candidate_witness(number, index), rest, factors }
       if pocklington.find_flaw(step) is none { some(step) } else { none }
     })
 
@@ -79,7 +82,8 @@ fn find_step(number: Nat, factors: List<Factor>) -> Step fails Evidence {
 
 // The work so far on a number that has no step yet.
 type Attempt {
-  factoring: Factoring,
+  below: Factoring,
+  above: Factoring?,  // none if only the minus side was tried
   failed_at: Effort,
   in_the_way: List<Part>,  // its own composites, and those that hold up its factors
 }
@@ -88,36 +92,67 @@ type Attempt {
 type Search {
   hints: List<Nat>,
   thorough_from: Effort,  // the first level that ends with the thorough rounds
+  sides: Sides,
   steps: Map<Nat, Step> = Map(),
   stuck: Map<Nat, Attempt> = Map(),
   plans: Plans = Plans.new(),
 }
 
+// Returns true if trying again, with this effort and these sides, would do nothing new.
+fn Attempt.covers(self, effort: Effort, sides: Sides) -> Bool {
+  @failed_at == effort and (sides is :minus_only or @above is not none)
+}
+
 // Tries to add steps for a number that passed the screening, and for the factors that it rests on.
 fn Search.try_proof(edit self, number: Nat, effort: Effort) -> Bool fails Evidence {
   claim if succeeds and not result {
-    @stuck.get(number) is some(attempt) and attempt.failed_at == effort
+    @stuck.get(number) is some(attempt) and attempt.covers(effort, @sides)
   }
 
   if number == two or @steps.has(number) { return true }
-  if @stuck.get(number) is some(attempt) and attempt.failed_at == effort { return false }
-  var factoring =
-    @stuck.swap_remove(number)?.factoring else Factoring.new(minus(number, one), @hints)
+  if @stuck.get(number) is some(attempt) and attempt.covers(effort, @sides) { return false }
+  earlier = @stuck.swap_remove(number)
+
+  var below = earlier?.below else @start_factoring(:minus, number)
+  if @try_side(:minus, number, edit below, effort) { return true }
+  var in_the_way = @obstacles(below, effort)
+  if @sides is :minus_only {
+    @stuck[number] = Attempt { below, above: none, failed_at: effort, in_the_way }
+    return false
+  }
+
+  var above = earlier?.above else @start_factoring(:plus, number)
+  if @try_side(:plus, number, edit above, effort) { return true }
+  add_new(edit in_the_way, @obstacles(above, effort))
+  @stuck[number] = Attempt { below, above, failed_at: effort, in_the_way }
+  false
+}
+
+fn Search.start_factoring(self, side: Side, number: Nat) -> Factoring {
+  Factoring.new(pocklington.neighbor(side, number), @hints)
+}
+
+// Goes on factoring one neighbor of the number, until that gives a step or the effort runs out.
+fn Search.try_side(
+  edit self,
+  side: Side,
+  number: Nat,
+  edit factoring: Factoring,
+  effort: Effort,
+) -> Bool fails Evidence {
   var unproven = Set<Nat>()
   loop {
     usable = factoring.factors.filter(factor => not unproven.has(factor.prime))
-    chosen = choose_factors(usable, number) else {
+    chosen = choose_factors(side, usable, number) else {
       if factoring.split_one(effort, edit @plans) { continue }
       if effort >= @thorough_from and factoring.expose_one(@hints) { continue }
-      in_the_way = @obstacles(factoring, effort)
-      @stuck[number] = Attempt { factoring, failed_at: effort, in_the_way }
       return false
     }
 
     if @first_unproven(chosen, effort) is some(prime) {
       unproven.add(prime)
     } else {
-      @steps[number] = find_step(number, chosen)
+      @steps[number] = find_step(side, number, chosen)
       return true
     }
   }
@@ -141,7 +176,7 @@ fn Search.obstacles(self, factoring: Factoring, effort: Effort) -> List<Part> {
   var parts = List<Part>()
   add_new(edit parts, factoring.composites)
   for factor in factoring.factors {
-    if @stuck.get(factor.prime) is some(attempt) and attempt.failed_at == effort {
+    if @stuck.get(factor.prime) is some(attempt) and attempt.covers(effort, @sides) {
       add_new(edit parts, attempt.in_the_way)
     }
   }
@@ -170,19 +205,25 @@ fn Search.steps_for(self, number: Nat) -> List<Step> {
   needed
 }
 
+fn Search.outcome_for_prime(self, number: Nat) -> Outcome {
+  :prime(certificate.for_prime(number, @steps_for(number)))
+}
+
 // Fails with the evidence if the number is composite.
-fn look_for_proof(number: Nat, most_effort: Effort, hints: [Nat]) -> Outcome fails Evidence {
+fn look_for_proof(number: Nat, most_effort: Effort, hints: [Nat], sides: Sides) -> Outcome
+    fails Evidence {
   if screening.find_evidence(number) is some(evidence) { fail evidence }
 
   thorough_from = min(most_effort, last_quick_effort)
 
-  // The whole tree gets each level in turn, so a hard branch can't hold up an easy way round it.
-  var search = Search { hints, thorough_from }
-  for effort in 0..=most_effort {
-    if search.try_proof(number, effort) {
-      return :prime(certificate.for_prime(number, search.steps_for(number)))
-    }
+  // More readers can check a proof with no plus-step, so one that takes no curves is preferred.
+  var search = Search { hints, thorough_from, sides: :minus_only }
+  if search.try_proof(number, 0) { return search.outcome_for_prime(number) }
+  search.sides = sides
 
+  // The whole tree gets each level in turn, so a hard branch can't hold up an easy way round it.
+  for effort in 0..=most_effort {
+    if search.try_proof(number, effort) { return search.outcome_for_prime(number) }
     if effort == thorough_from and screening.look_harder(number) is some(evidence) { fail evidence }
   }
 
@@ -213,7 +254,7 @@ pub fn default_effort(number: Nat) -> Effort {
   }
 }
 
-pub fn decide(number: Nat, effort: Effort, hints: [Nat] = []) -> Outcome {
+pub fn decide(number: Nat, effort: Effort, hints: [Nat] = [], sides: Sides = :both) -> Outcome {
   require is_less(one, number)
 
   // A verdict comes with a certificate for this very number, whose text the checker accepts.
@@ -235,7 +276,7 @@ pub fn decide(number: Nat, effort: Effort, hints: [Nat] = []) -> Outcome {
     screening.is_small(number) or screening.passes_rounds(number, 0, 24)
   }
 
-  outcome = look_for_proof(number, effort, hints) catch evidence {
+  outcome = look_for_proof(number, effort, hints, sides) catch evidence {
     :composite(certificate.for_composite(number, evidence))
   }
 

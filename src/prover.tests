@@ -1,9 +1,15 @@
 import tasks
+import ./arithmetic { minus }
 import ./helpers { is_prime_by_division, nat, small }
 
 fn Outcome.unfactored(self) -> List<Nat> {
   :unproven(parts) = self else panic("it isn't unproven")
   parts.map(part => part.number)
+}
+
+// The tests that use this choose what's below a prime, and leave what's above it to chance.
+fn decide_minus(number: Nat, effort: Effort, hints: [Nat] = []) -> Outcome {
+  decide(number, effort, hints, :minus_only)
 }
 
 test "every small number gets the right verdict" {
@@ -48,31 +54,32 @@ test "a prime that no small number is a witness for" {
 
 test "a composite that gets past the screening is exposed by the search for a witness" {
   carmichael = nat("1296198694153288947529")
-  expect find_step(carmichael, [Factor { prime: small(6_000_613_849_033) }]) fails Evidence.divisor(
-    _
-  )
+  expect find_step(each(Side.all), carmichael, [
+    Factor { prime: small(6_000_613_849_033) },
+  ]) fails Evidence.divisor(_)
 }
 
 test "a prime is unproven until the effort is enough" {
-  expect decide(small(2 * 1_000_003 * 10_000_691 + 1), 0).unfactored()
+  expect decide_minus(small(2 * 1_000_003 * 10_000_691 + 1), 0).unfactored()
     == [small(1_000_003 * 10_000_691)]
-  expect decide(small(2 * 1_000_003 * 10_000_691 + 1), 1) is :prime(_)
+  expect decide_minus(small(2 * 1_000_003 * 10_000_691 + 1), 1) is :prime(_)
 }
 
 test "a prime is proved when it takes two factors from the same curve" {
   // The one curve of level 1 that splits 18628699247 * 140500949437 finds 849097 first.
-  expect decide(nat("31113375640832494017269563163"), 1) is :prime(_)
+  expect decide_minus(nat("31113375640832494017269563163"), 1) is :prime(_)
 }
 
 test "what's unfactored further down the tree is reported" {
-  expect decide(small(50 * 20_001_442_004_147 + 1), 0).unfactored()
+  expect decide_minus(small(50 * 20_001_442_004_147 + 1), 0).unfactored()
     == [small(1_000_003 * 10_000_691)]
 }
 
 test "a factor that can't be proved is passed over for one that can" {
   hard = small(20_001_442_004_147)
   easy = small(100_000_000_032_277)
-  :prime(text) = decide(hard.mul(easy).shl(27).add(one), 0, [hard]) else panic("it's unproven")
+  :prime(text) =
+    decide_minus(hard.mul(easy).shl(27).add(one), 0, [hard]) else panic("it's unproven")
   expect text.contains("step {easy} ") and not text.contains("step {hard} ")
 }
 
@@ -87,34 +94,42 @@ fn prime_above(factor: Nat) -> Nat {
   number
 }
 
+// The same, but 1 below it.
+fn prime_below(factor: Nat) -> Nat {
+  var number = minus(factor.shl(1), one)
+  while screening.find_evidence(number) is not none { number = number.add(factor.shl(1)) }
+  number
+}
+
 test "a composite factor that passes the screening is listed, and split like any other" {
   (p, q) = impostors[each(0..3)]
   impostor = small(p * q)
   expect screening.find_evidence(impostor) is none
 
   number = prime_above(impostor)
-  expect decide(number, 0).unfactored() == [impostor]
-  expect decide(number, 0, [small(p)]) is :prime(_)
-  expect decide(number, 1) is :prime(_)
+  expect decide_minus(number, 0).unfactored() == [impostor]
+  expect decide_minus(number, 0, [small(p)]) is :prime(_)
+  expect decide_minus(number, 1) is :prime(_)
 }
 
 test "a composite that passes the screening is never called unproven" {
   (p, q) = impostors[each(0..3)]
-  expect decide(small(p * q), each(0, 1)) is :composite(_)
+  expect decide(small(p * q), each(0, 1), sides: each(Sides.all)) is :composite(_)
 }
 
 // The p of another impostor. The number below that one resists the first four levels at least.
 const long_p = nat("100000000000000000000000000000000000000000011782959")
 const long_impostor = long_p.mul(minus(long_p.shl(1), one))
 
-// Allows the highest effort, but only the time for its first few levels.
-fn decide_promptly(number: Nat, hints: [Nat] = []) -> Outcome {
-  tasks.isolated(limits: tasks.Limits { cpu: :total(5s) }, () => decide(number, 7, hints))
+// Allows the highest effort, but only the time for its first few levels on each side.
+fn decide_promptly(number: Nat, hints: [Nat] = [], sides: Sides = :both) -> Outcome {
+  limits = tasks.Limits { cpu: :total(if sides is :both { 10s } else { 5s }) }
+  tasks.isolated(limits: limits, () => decide(number, 7, hints, sides))
 }
 
 test "a composite that passes the screening is exposed before the long levels" {
   expect screening.find_evidence(long_impostor) is none
-  expect decide_promptly(long_impostor) is :composite(_)
+  expect decide_promptly(long_impostor, sides: each(Sides.all)) is :composite(_)
 }
 
 test "wherever a composite passes for a prime, it doesn't hold up an easy proof" {
@@ -126,7 +141,7 @@ test "wherever a composite passes for a prime, it doesn't hold up an easy proof"
   // The twos make up for `beside`, which would soak up any effort, but not for the divisor too.
   beside = minus(one.shl(107), one).mul(minus(one.shl(127), one))
   number = prime_above(divisor.mul(beside).shl(beside.bit_length()))
-  expect decide_promptly(number, [divisor, p]) is :prime(_)
+  expect decide_promptly(number, [divisor, p], each(Sides.all)) is :prime(_)
 }
 
 test "a composite that the proof found a way round isn't listed" {
@@ -137,26 +152,27 @@ test "a composite that the proof found a way round isn't listed" {
   blocked = prime_above(below)
   beside = nat("10000000000000000051").mul(nat("100000000000000000039"))
   number = prime_above(detour.mul(blocked).mul(beside))
-  expect Set.of(decide(number, 0, [hard, detour, blocked]).unfactored()) == Set.of([beside, below])
+  expect Set.of(decide_minus(number, 0, [hard, detour, blocked]).unfactored())
+    == Set.of([beside, below])
 }
 
 test "what's unfactored below a composite factor isn't listed, since it's no help" {
   impostor = small(2_099_827 * 4_199_653)
-  expect decide(prime_above(impostor), 0).unfactored() == [impostor]
+  expect decide_minus(prime_above(impostor), 0).unfactored() == [impostor]
 }
 
 test "every composite that holds up a factor is listed" {
   first = small(65_537 * 65_539)
   second = small(1_000_003 * 10_000_691)
   number = prime_above(prime_above(first.mul(second)))
-  expect Set.of(decide(number, 0, [first]).unfactored()) == Set.of([first, second])
+  expect Set.of(decide_minus(number, 0, [first]).unfactored()) == Set.of([first, second])
 }
 
 test "a composite that holds up two factors is listed once" {
   below = small(1_000_003 * 10_000_691)
   first = prime_above(below)
   second = prime_above(below.mul(small(3)))
-  expect decide(prime_above(first.mul(second).shl(20)), 0, [first]).unfactored() == [below]
+  expect decide_minus(prime_above(first.mul(second).shl(20)), 0, [first]).unfactored() == [below]
 }
 
 // The kinds of divisor that the number below a prime can have. All but the first are of no use
@@ -200,7 +216,7 @@ test "a prime is proved just when enough of it is in reach, and otherwise what's
   number = prime_above(multiple)
   least_divisor = quotient(minus(number, one), out_of_reach).add(one)
   hints = blocks.map(block => block.divisor()) + hinted.map(block => small(block.p))
-  outcome = decide(number, if has_curves { 1 } else { 0 }, hints)
+  outcome = decide_minus(number, if has_curves { 1 } else { 0 }, hints)
   if is_less(number, least_divisor.mul(least_divisor)) {
     expect outcome is :prime(_)
     return
@@ -210,4 +226,44 @@ test "a prime is proved just when enough of it is in reach, and otherwise what's
   expect not unfactored.is_empty() and Set.of(unfactored).size == unfactored.size
   expect unfactored.all(listed => blockers.any(block => block.core() == listed))
   expect blockers.all(block => block.depth > 0 or unfactored.has(block.core()))
+}
+
+// Both sides
+
+fn mersenne(exponent: Int) -> Nat { minus(one.shl(exponent), one) }
+
+// Trial division leaves one composite below this prime, and one above it.
+const hemmed_in = small(5_952_800_463_308_374_667)
+const hems = [small(2_976_400_231_654_187_333), small(496_066_705_275_697_889)]
+
+test "an easy side doesn't wait for a hard one" {
+  number = mersenne(607)
+  expected = "prime {number}\nplus-step {number} witness 3 rest 1 factors 2^607\n"
+  expect decide(number, 0) == :prime(expected)
+  expect decide_promptly(number) == :prime(expected)
+}
+
+test "a proof that takes no curves and no plus-step is preferred" {
+  expect decide(mersenne(19), each(0, 4)) == :prime("""
+    prime 524287
+    step 3 witness 2 rest 1 factors 2
+    step 19 witness 2 rest 2 factors 3^2
+    step 524287 witness 3 rest 511 factors 2 3^3 19
+
+    """)
+
+  // `hard` is tried first, and has a plus-step, but there's a way round it.
+  hard = small(20_001_442_004_147)
+  number = hard.mul(small(100_000_000_032_277)).shl(27).add(one)
+  expect decide(hard, 0) is :prime(_)
+  expect decide(number, each(0, 4), [hard]) == decide_minus(number, 0, [hard])
+}
+
+test "what's in the way is listed for both sides, at any depth, with the minus side first" {
+  expect decide(hemmed_in, 0).unfactored() == hems
+
+  stuck_below = decide(prime_above(hemmed_in.pow(2)), 0).unfactored()
+  expect stuck_below.size == 3 and stuck_below[..2] == hems
+  stuck_above = decide(prime_below(hemmed_in.pow(2)), 0).unfactored()
+  expect stuck_above.size == 3 and stuck_above[1..] == hems
 }

@@ -11,29 +11,40 @@ if hasattr(sys, "set_int_max_str_digits"):
     sys.set_int_max_str_digits(0)
 
 
-def run(arguments, text="", cores=None):
+def run(arguments, text="", cores=None, timeout=None):
     environment = dict(os.environ, **({"STET_CORES": str(cores)} if cores else {}))
     done = subprocess.run([os.environ["PROGRAM"], *map(str, arguments)], input=text, text=True,
-                          capture_output=True, env=environment)
+                          capture_output=True, env=environment, timeout=timeout)
     assert done.stderr == "", done.stderr
     return done.returncode, done.stdout
+
+
+def lucas(a, k, n):
+    """V(k) modulo n, as the trace of x^k = u + v x, where x^2 = a x - 1."""
+    u, v = 1, 0
+    for bit in bin(k)[2:]:
+        u, v = (u * u - v * v) % n, v * (2 * u + a * v) % n
+        if bit == "1":
+            u, v = -v, u + a * v
+    return (2 * u + a * v) % n
 
 
 def proven_prime(certificate):
     heading, *steps = [line.split() for line in certificate.splitlines()]
     proven = {2}
     for words in steps:
-        assert words[0:7:2] == ["step", "witness", "rest", "factors"]
+        sign, power, unit = {"step": (-1, pow, 1), "plus-step": (1, lucas, 2)}[words[0]]
+        assert words[2:7:2] == ["witness", "rest", "factors"]
         n, witness, rest = map(int, words[1:6:2])
         factored = 1
         for word in words[7:]:
             base, _, exponent = word.partition("^")
             q = int(base)
             assert q in proven
-            assert math.gcd(pow(witness, (n - 1) // q, n) - 1, n) == 1
+            assert math.gcd(power(witness, (n + sign) // q, n) - unit, n) == 1
             factored *= q ** int(exponent or 1)
-        assert factored * rest == n - 1 and (factored + 1) ** 2 > n
-        assert pow(witness, n - 1, n) == 1
+        assert factored * rest == n + sign and (factored - sign) ** 2 > n
+        assert power(witness, n + sign, n) == unit
         proven.add(n)
     assert heading[0] == "prime" and int(heading[1]) in proven
     return int(heading[1])
@@ -69,6 +80,13 @@ def first_probable_prime(start, stride):
 for prime in [2**255 - 19, 2**256 - 2**32 - 977, 2**448 - 2**224 - 1, 2**521 - 1,
               math.factorial(427) + 1, 3 * 2**3912 + 1]:
     expect_prime(prime)
+    assert "plus-step" not in expect_prime(prime, "--minus-only")
+
+# Only the number above each of these factors, and no effort is spent on the one below.
+for prime in [2**607 - 1, 2**1279 - 1, 2**2203 - 1, 3 * 2**1274 - 1, math.factorial(469) - 1]:
+    certificate = expect_prime(prime)
+    for effort in range(8):
+        assert run(["prove", prime, "--effort", effort], timeout=10) == (0, certificate)
 
 for composite in [2**1277 - 1, 2**4096 + 1, (2**521 - 1) ** 2, 10**6000 + 2]:
     expect_composite(composite)
@@ -76,14 +94,14 @@ for composite in [2**1277 - 1, 2**4096 + 1, (2**521 - 1) ** 2, 10**6000 + 2]:
 # Below this prime are 2 and two primes of 40 digits, which only a hint can part.
 small, large = 10**39 + 3, 3 * 10**40 + 14243
 hard = 2 * small * large + 1
-assert run(["prove", hard, "--effort", 2]) == (
+assert run(["prove", hard, "--effort", 2, "--minus-only"]) == (
     3, f"unproven {hard}\neffort 2\nunfactored {small * large}\n")
-expect_prime(hard, "--hint", small)
+expect_prime(hard, "--hint", small, "--minus-only")
 
 # Without --effort, the length decides. These primes have 266, 1,331, 3,709 and 10,047 bits.
 for multiplier, exponent, effort in [(2, 1, 4), (1038, 5, 3), (3600, 14, 2), (12072, 38, 1)]:
     prime = multiplier * (small * large) ** exponent + 1
-    assert run(["prove"], str(prime)) == (
+    assert run(["prove", "--minus-only"], str(prime)) == (
         3, f"unproven {prime}\neffort {effort}\nunfactored {small * large}\n")
 
 # The one large factor below this prime, 65707 * 131413, passes the quick screening.
@@ -97,7 +115,8 @@ for effort, digits in [(1, 10), (2, 15), (3, 20)]:
     for _ in range(20):
         factor = first_probable_prime(draws.randrange(10 ** (digits - 1), 10**digits) | 1, 2)
         stride = 2 * factor * (2**127 - 1)
-        code, _ = run(["prove", first_probable_prime(stride + 1, stride), "--effort", effort])
+        prime = first_probable_prime(stride + 1, stride)
+        code, _ = run(["prove", prime, "--effort", effort, "--minus-only"])
         assert code in (0, 3)
         proved += code == 0
     assert proved > 10, (effort, proved)
