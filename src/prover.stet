@@ -100,7 +100,7 @@ type Search {
 
 // Returns true if trying again, with this effort and these sides, would do nothing new.
 fn Attempt.covers(self, effort: Effort, sides: Sides) -> Bool {
-  @failed_at == effort and (sides is :minus_only or @above is not none)
+  @failed_at >= effort and (sides is :minus_only or @above is not none)
 }
 
 // Tries to add steps for a number that passed the screening, and for the factors that it rests on.
@@ -162,10 +162,21 @@ fn Search.first_unproven(edit self, factors: [Factor], effort: Effort) -> Nat? {
   // The largest is the likeliest to fail. One that turns out to be composite is passed over too,
   // and is only split if there's no way round it.
   for factor in reverse factors {
-    if not (@try_proof(factor.prime, effort) catch _ { false }) { return factor.prime }
+    if not (@try_factor(factor.prime, effort) catch _ { false }) { return factor.prime }
   }
 
   none
+}
+
+// A factor that a high level has just found starts from the lowest, or else its minus side would
+// get every level before its plus side got any.
+fn Search.try_factor(edit self, prime: Nat, effort: Effort) -> Bool fails Evidence {
+  lowest = if @sides is :both { 0 } else { effort }
+  for level in lowest..=effort {
+    if @try_proof(prime, level) { return true }
+  }
+
+  false
 }
 
 // Lists each composite once, though several of the factors may be stuck on the same one.

@@ -243,6 +243,16 @@ test "an easy side doesn't wait for a hard one" {
   expect decide_promptly(number) == :prime(expected)
 }
 
+test "nor does the easy side of a factor that's only found at a high level" {
+  // Level 2 finds the factor, and would be enough for its minus side too.
+  factor = mersenne(521)
+  expect decide_minus(factor, 2) is :prime(_)
+  multiple = factor.mul(small(480_511_746_297_857))
+  number = each(prime_above(multiple), prime_below(multiple))
+  expect decide(number, 1) is :unproven(_)
+  expect decide(number, 2) is :prime(text) and text.contains("plus-step {factor} ")
+}
+
 test "a proof that takes no curves and no plus-step is preferred" {
   expect decide(mersenne(19), each(0, 4)) == :prime("""
     prime 524287
