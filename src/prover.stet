@@ -25,6 +25,9 @@ const small_witnesses = 8
 // Above this level, curves cost too much to spend on a number that only passed the quick rounds.
 const last_quick_effort = 2
 
+// A level takes about as long as the one before it does on a number this many times as long.
+const length_per_level = 3
+
 fn product(factors: [Factor]) -> Nat {
   var total = one
   for factor in factors { total = total.mul(factor.prime.pow(factor.exponent)) }
@@ -90,6 +93,8 @@ type Attempt {
   claim every part in @in_the_way { part.has_resisted(@failed_at) }
 
 type Search {
+  bits: Int,  // the length of the number that was asked about
+  most_effort: Effort,
   hints: List<Nat>,
   thorough_from: Effort,  // the first level that ends with the thorough rounds
   sides: Sides,
@@ -132,6 +137,21 @@ fn Search.start_factoring(self, side: Side, number: Nat) -> Factoring {
   Factoring.new(pocklington.neighbor(side, number), @hints)
 }
 
+// Returns the level that takes a short prime about as long as `effort` takes the longest. Without
+// this head start, a side that rests on a short prime would wait for the other side's long curves.
+fn Search.effort_for(self, number: Nat, effort: Effort) -> Effort {
+  claim effort <= result <= max(effort, @most_effort)
+
+  if @sides is :minus_only or effort == 0 { return effort }
+  var level = effort, times_shorter = @bits / number.bit_length()
+  while level < @most_effort and times_shorter >= length_per_level {
+    level += 1
+    times_shorter /= length_per_level
+  }
+
+  level
+}
+
 // Goes on factoring one neighbor of the number, until that gives a step or the effort runs out.
 fn Search.try_side(
   edit self,
@@ -140,12 +160,13 @@ fn Search.try_side(
   edit factoring: Factoring,
   effort: Effort,
 ) -> Bool fails Evidence {
+  level = @effort_for(number, effort)
   var unproven = Set<Nat>()
   loop {
     usable = factoring.factors.filter(factor => not unproven.has(factor.prime))
     chosen = choose_factors(side, usable, number) else {
-      if factoring.split_one(effort, edit @plans) { continue }
-      if effort >= @thorough_from and factoring.expose_one(@hints) { continue }
+      if factoring.split_one(level, edit @plans) { continue }
+      if level >= @thorough_from and factoring.expose_one(@hints) { continue }
       return false
     }
 
@@ -228,7 +249,14 @@ fn look_for_proof(number: Nat, most_effort: Effort, hints: [Nat], sides: Sides) 
   thorough_from = min(most_effort, last_quick_effort)
 
   // More readers can check a proof with no plus-step, so one that takes no curves is preferred.
-  var search = Search { hints, thorough_from, sides: :minus_only }
+  var search = Search {
+    bits: number.bit_length(),
+    most_effort,
+    hints,
+    thorough_from,
+    sides: :minus_only,
+  }
+
   if search.try_proof(number, 0) { return search.outcome_for_prime(number) }
   search.sides = sides
 

@@ -253,6 +253,20 @@ test "nor does the easy side of a factor that's only found at a high level" {
   expect decide(number, 2) is :prime(text) and text.contains("plus-step {factor} ")
 }
 
+test "a short prime gets its levels sooner, but none above the effort" {
+  // Both sides of `short` resist level 2.
+  short = minus(one.shl(255), small(19))
+  var search = Search {
+    bits: 9 * 255,
+    most_effort: each(2, 3),
+    hints: [],
+    thorough_from: 2,
+    sides: :both,
+  }
+
+  expect search.try_proof(short, 1) == (search.most_effort == 3)
+}
+
 test "a proof that takes no curves and no plus-step is preferred" {
   expect decide(mersenne(19), each(0, 4)) == :prime("""
     prime 524287

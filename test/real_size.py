@@ -88,6 +88,11 @@ for prime in [2**607 - 1, 2**1279 - 1, 2**2203 - 1, 3 * 2**1274 - 1, math.factor
     for effort in range(8):
         assert run(["prove", prime, "--effort", effort], timeout=10) == (0, certificate)
 
+# One side of each rests on a short prime that needs level 3. That takes the other side a minute.
+for prime in [1410 * (2**255 - 19) ** 12 + 1, 5900 * (2**255 - 19) ** 12 - 1]:
+    code, certificate = run(["prove", prime, "--effort", 7], cores=1, timeout=15)
+    assert code == 0 and proven_prime(certificate) == prime
+
 for composite in [2**1277 - 1, 2**4096 + 1, (2**521 - 1) ** 2, 10**6000 + 2]:
     expect_composite(composite)
 
