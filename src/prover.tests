@@ -291,3 +291,71 @@ test "what's in the way is listed for both sides, at any depth, with the minus s
   stuck_above = decide(prime_below(hemmed_in.pow(2)), 0).unfactored()
   expect stuck_above.size == 3 and stuck_above[1..] == hems
 }
+
+fn prime_with(side: Side, factor: Nat) -> Nat {
+  if side is :minus { prime_above(factor) } else { prime_below(factor) }
+}
+
+test "effort and hints reach a composite through any mix of sides" {
+  var number = prime_with(each(Side.all), small(1_000_003).mul(mersenne(521)))
+  for _ in 0..each(0, 1, 2) { number = prime_with(each(Side.all), number) }
+  expect decide(number, 0).unfactored().has(small(1_000_003).mul(mersenne(521)))
+  expect decide(number, 0, [small(1_000_003)]) is :prime(_)
+  expect decide(number, 1) is :prime(_)
+}
+
+fn factor_fully(whole: Nat, effort: Effort, hints: [Nat]) -> Factoring {
+  var factoring = Factoring.new(whole, hints), plans = Plans.new()
+  while factoring.split_one(effort, edit plans) or factoring.expose_one(hints) {}
+  factoring
+}
+
+// A slow model of the search on both sides, which spends all the effort at once and remembers
+// nothing.
+fn is_in_reach(prime: Nat, effort: Effort, hints: [Nat]) -> Bool {
+  if screening.is_small(prime) { return true }
+  from_below = proven_part(minus(prime, one), effort, hints).add(one)
+  if is_less(prime, from_below.pow(2)) { return true }
+  from_above = minus(proven_part(prime.add(one), effort, hints), one)
+  is_less(prime, from_above.pow(2))
+}
+
+fn proven_part(whole: Nat, effort: Effort, hints: [Nat]) -> Nat {
+  var total = one
+  for factor in factor_fully(whole, effort, hints).factors {
+    if is_in_reach(factor.prime, effort, hints) {
+      total = total.mul(factor.prime.pow(factor.exponent))
+    }
+  }
+
+  total
+}
+
+test "the second side never costs a proof, and a prime is unproven only if neither is in reach" (
+  blocks: [(Block, Side?); 3],
+  hinted: Block,
+  side: Side,
+  twos: u8,
+  has_curves: Bool,
+) {
+  var multiple = one.shl(twos % 128), hints: List<Nat> = [small(hinted.p)]
+  for (block, through) in blocks {
+    divisor = through.map(inner => prime_with(inner, block.divisor())) else block.divisor()
+    multiple = multiple.mul(divisor)
+    hints.push(divisor)
+  }
+
+  number = prime_with(side, multiple)
+  effort = if has_curves { 1 } else { 0 }
+  outcome = decide(number, effort, hints)
+  expect (outcome is :prime(_)) == is_in_reach(number, effort, hints)
+  if outcome is :prime(_) { return }
+
+  expect decide_minus(number, effort, hints) is :unproven(_)
+  unfactored = outcome.unfactored()
+  expect Set.of(unfactored).size == unfactored.size
+  below = factor_fully(minus(number, one), effort, hints).composites
+  above = factor_fully(number.add(one), effort, hints).composites
+  expect below.all(part => unfactored[..below.size].has(part.number))
+  expect above.all(part => unfactored.has(part.number))
+}
