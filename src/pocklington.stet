@@ -46,7 +46,7 @@ spec fn reduced_power(side: Side, a: Int, k: Int, n: Int) -> Int {
 
   match side {
     :minus => power(a, k) % n
-    :plus => lucas.term(a, k).floor_mod(n)
+    :plus => lucas.reduced(a, k, n)
   }
 }
 
