@@ -4,6 +4,7 @@ part proofs/lucas
 
 import big { Nat, is_congruent, power }
 import ./arithmetic { minus, remainder, two }
+import ./number_theory { choose, gcd, is_prime }
 
 // V(k), for the sequence that begins 2, a.
 pub spec fn term(a: Int, k: Int) -> Int {

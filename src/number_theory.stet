@@ -60,7 +60,7 @@ pub proof fn square_roots_of_one(x: Int, p: Int) {
 
 // Fermat's little theorem, by the binomial theorem
 
-spec fn choose(n: Int, k: Int) -> Int {
+pub spec fn choose(n: Int, k: Int) -> Int {
   claim result >= 0
   claim k <= n or k <= 0 or result == 0
   claim k != n or n < 0 or result == 1
@@ -122,6 +122,14 @@ proof fn binomial_theorem(a: Int, n: Int) {
 }
 
 // A prime divides every coefficient but the first and the last.
+pub proof fn prime_divides_choose(p: Int, k: Int) {
+  require is_prime(p), 0 < k < p
+  claim choose(p, k) % p == 0
+
+  choose_absorbs(p, k)
+  euclid(p, choose(p, k), k)
+}
+
 proof fn middle_terms_vanish(a: Int, p: Int, terms: Int) {
   require is_prime(p), a >= 0, 1 <= terms <= p
   claim expansion(a, p, terms) >= 0 and expansion(a, p, terms) % p == 1
@@ -130,8 +138,7 @@ proof fn middle_terms_vanish(a: Int, p: Int, terms: Int) {
   if terms > 1 {
     k = terms - 1
     middle_terms_vanish(a, p, k)
-    choose_absorbs(p, k)
-    euclid(p, choose(p, k), k)
+    prime_divides_choose(p, k)
     divides_multiple(p, choose(p, k), power(a, k))
     remainder_of_sum(expansion(a, p, k), choose(p, k) * power(a, k), p)
   }
@@ -142,7 +149,7 @@ pub proof fn remainder_of_sum(a: Int, b: Int, m: Int) {
   claim (a + b) % m == (a % m + b % m) % m
 }
 
-proof fn prime_power_keeps_remainder(a: Int, p: Int) {
+pub proof fn prime_power_keeps_remainder(a: Int, p: Int) {
   require is_prime(p), a >= 0
   claim power(a, p) % p == a % p
   decreases a
