@@ -1,4 +1,4 @@
-// The proof of Pocklington's theorem, and what ties the checker's arithmetic to it.
+// The proof of Pocklington's theorem for either side, and what ties the checker's arithmetic to it.
 part of pocklington
 
 // The checker's arithmetic
@@ -86,7 +86,10 @@ proof fn powers_compose(side: Side, a: Int, j: Int, k: Int, n: Int) {
   require a >= 0, j >= 0, k >= 0, n > 0
   claim reduced_power(side, reduced_power(side, a, j, n), k, n) == reduced_power(side, a, j * k, n)
 
-  number_theory.power_of_reduced_power(a, j, k, n)
+  match side {
+    :minus => number_theory.power_of_reduced_power(a, j, k, n)
+    :plus => lucas.terms_compose(a, j, k, n)
+  }
 }
 
 proof fn halves_share_the_primes(side: Side, factors: [Factor], at: Int, origin: Power, n: Int) {
@@ -104,6 +107,73 @@ proof fn halves_share_the_primes(side: Side, factors: [Factor], at: Int, origin:
   primes_split(factors, at)
   powers_compose(side, origin.base, origin.exponent, primes_of(factors[..at]), n)
   powers_compose(side, origin.base, origin.exponent, primes_of(factors[at..]), n)
+}
+
+// What the theorem needs of either kind of power
+
+// Says that a^k is 1, or that V(k) is 2, modulo m.
+spec fn is_period(side: Side, a: Int, k: Int, m: Int) -> Bool {
+  match side {
+    :minus => m > 1 and power(a, k) % m == 1
+    :plus => big.is_congruent(lucas.term(a, k), 2, m)
+  }
+}
+
+// A power that's reduced modulo n still shows whether it's a period modulo a divisor of n.
+proof fn period_shows_when_reduced(side: Side, a: Int, k: Int, n: Int, p: Int) {
+  require a >= 0, k >= 0, n > 1, p > 1, n % p == 0
+
+  spec x = reduced_power(side, a, k, n)
+  claim is_period(side, a, k, p) == ((x + n - unit(side)) % p == 0)
+
+  exact = if side is :minus { power(a, k) } else { lucas.term(a, k) }
+  big.power_is_nonnegative(a, k)
+  prove is_period(side, a, k, p) == big.is_congruent(exact, unit(side), p) by {
+    lucas.congruent_means_same_reduced(exact, unit(side), p)
+  }
+
+  prove x == exact.floor_mod(n)
+  lucas.congruent_means_same_reduced(x + n, exact, n)
+  big.difference_is_multiple(x + n, exact, n)
+  big.congruent_by_multiple(x + n, exact, (x + n - exact) / n * (n / p), p)
+  lucas.congruent_means_same_reduced(x + n, exact, p)
+  lucas.congruent_means_same_reduced(x + n, unit(side), p)
+  lucas.congruent_means_same_reduced(exact, unit(side), p)
+}
+
+proof fn multiple_of_period(side: Side, a: Int, period: Int, times: Int, p: Int) {
+  require a >= 0, period >= 0, times >= 0, is_prime(p), is_period(side, a, period, p)
+  claim is_period(side, a, period * times, p)
+
+  match side {
+    :minus => number_theory.power_stays_one(a, period, times, p)
+    :plus => lucas.term_stays_two(a, period, times, p)
+  }
+}
+
+// The period that Fermat's theorem gives, modulo a prime.
+spec fn fermat_period(side: Side, a: Int, p: Int) -> Int {
+  if is_period(side, a, p - 1, p) { p - 1 } else { p + 1 }
+}
+
+// Any period has a divisor that's a period too, and is no more than p - 1 or p + 1.
+proof fn shorten_period(side: Side, a: Int, long: Int, p: Int) {
+  require a >= 0, long > 0, is_prime(p), is_period(side, a, long, p)
+
+  spec short = gcd(long, fermat_period(side, a, p))
+  claim 0 < short <= beside(side, p) and long % short == 0 and is_period(side, a, short, p)
+
+  if side is :minus {
+    if a % p == 0 { number_theory.divides_multiple(p, a, power(a, long - 1)) }
+    number_theory.fermat(a, p)
+    number_theory.common_period(a, long, p - 1, p)
+  } else {
+    lucas.fermat(a, p)
+    lucas.common_period(a, long, fermat_period(side, a, p), p)
+  }
+
+  number_theory.divides_gcd(short, long, fermat_period(side, a, p))
+  prove short <= fermat_period(side, a, p)  // It divides that.
 }
 
 // The theorem
@@ -141,65 +211,63 @@ proof fn cancel_factors(factors: [Factor], rest: Int, k: Int) {
   }
 }
 
-// A witness that settles q can't reach 1, modulo a divisor p of n, in a period that fits into n - 1
+// A witness that settles q can't have a period, modulo a prime p of n, that fits into n's neighbor
 // a multiple of q times.
-proof fn period_keeps_prime(a: Int, q: Int, n: Int, p: Int, period: Int, times: Int) {
-  require a >= 0, q > 1, n > 1, p > 1, n % p == 0, settles(:minus, a, q, n)
-  require period > 0, times > 0, period * times == n - 1, power(a, period) % p == 1
+proof fn period_keeps_prime(side: Side, a: Int, q: Int, n: Int, p: Int, period: Int, times: Int) {
+  require a >= 0, q > 1, n > 1, is_prime(p), n % p == 0, settles(side, a, q, n)
+  require period > 0, times > 0, period * times == beside(side, n), is_period(side, a, period, p)
   claim times % q != 0
 
   if times % q == 0 {
     exponent = period * (times / q)
     number_theory.multiple_has_no_remainder(q, exponent)
-    number_theory.power_stays_one(a, period, times / q, p)
-    number_theory.remainder_of_remainder(power(a, exponent), n, p)
-    x = power(a, exponent) % n
-    number_theory.remainder_of_sum(x - 1, n, p)
-    number_theory.divides_gcd(p, x + n - 1, n)
+    prove beside(side, n) / q == exponent
+    multiple_of_period(side, a, period, times / q, p)
+    period_shows_when_reduced(side, a, exponent, n, p)
+    number_theory.divides_gcd(p, reduced_power(side, a, exponent, n) + n - unit(side), n)
   }
 }
 
 proof fn prime_divisor_is_large(step: Step, p: Int) {
   require has_prime_factors(step), meets_conditions(step), is_prime(p), step.number.value() % p == 0
-  claim p > product(step.factors)
+  claim p >= least_divisor(step.side, product(step.factors))
 
+  side = step.side
   n = step.number.value()
   a = step.witness.value()
   rest = step.rest.value()
-  number_theory.remainder_of_remainder(power(a, n - 1), n, p)
-  if a % p == 0 { number_theory.divides_multiple(p, a, power(a, n - 2)) }
-  number_theory.fermat(a, p)
+  whole = beside(side, n)
+  period_shows_when_reduced(side, a, whole, n, p)
+  prove is_period(side, a, whole, p) by { cases n == 2 }
 
-  // The witness returns to 1 in a period that divides both n - 1 and p - 1.
-  period = gcd(n - 1, p - 1)
-  number_theory.common_period(a, n - 1, p - 1, p)
-  number_theory.divides_gcd(period, n - 1, p - 1)
-  prove period <= p - 1  // It divides p - 1.
-  times = (n - 1) / period
-  prove period * times == n - 1
+  // The witness has a period that divides both n's neighbor and one of p's.
+  period = gcd(whole, fermat_period(side, a, p))
+  shorten_period(side, a, whole, p)
+  times = whole / period
+  prove period * times == whole
 
   // None of the factors divides `times`, so they're all in the period.
   prove every factor in step.factors { times % factor.prime.value() != 0 } by {
-    period_keeps_prime(a, factor.prime.value(), n, p, period, times)
+    period_keeps_prime(side, a, factor.prime.value(), n, p, period, times)
   }
 
   cancel_factors(step.factors, rest, times)
   prove times <= rest  // It divides the rest.
 
-  // So the factors fit in the period, which is below p.
+  // So the factors fit in the period, which is no more than p's neighbor.
   prove period >= product(step.factors)
 }
 
 proof fn divisor_is_large(step: Step, d: Int) {
   require has_prime_factors(step), meets_conditions(step), d > 1, step.number.value() % d == 0
-  claim d > product(step.factors)
+  claim d >= least_divisor(step.side, product(step.factors))
   decreases d
 
   if is_prime(d) {
     prime_divisor_is_large(step, d)
   } else {
     prove every smaller in 2..d {
-      if d % smaller == 0 { d > product(step.factors) }
+      if d % smaller == 0 { d >= least_divisor(step.side, product(step.factors)) }
     } by {
       divisor_is_large(step, smaller)
     }
@@ -216,7 +284,9 @@ proof fn has_no_divisor(step: Step, d: Int) {
     divisor_is_large(step, n / d)
 
     // Two divisors that large would multiply to more than n.
-    prove (product(step.factors) + 1) * (product(step.factors) + 1) <= n / d * d
+    least = least_divisor(step.side, product(step.factors))
+    prove least >= 0
+    prove least * least <= n / d * d
   }
 }
 
