@@ -28,6 +28,10 @@ pub type Effort = Int where 0 <= it <= 7
 // Curves are numbered through all the levels, so that none is tried twice.
 pub fn curves_up_to(effort: Effort) -> Int { levels[..effort].sum(level => level.curves) }
 
+pub proof fn more_effort_has_more_curves(less: Effort, more: Effort) {
+  claim if less <= more { curves_up_to(less) <= curves_up_to(more) }
+}
+
 // Each prime of the second stage is a multiple of the stride, plus or minus one of the offsets.
 pub data Plan {
   level: Level,

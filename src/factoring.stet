@@ -51,13 +51,18 @@ fn Part.run_curves(edit self, end: Size, plan: Plan) -> Nat? {
 }
 
 pub type Factoring {
-  whole: Nat,
+  pub readonly whole: Nat,
   rounds: Int = screening.quick_rounds,  // of the strong test, for a new factor
   // These only passed the screening, so the large ones still have to be proved prime.
   pub readonly factors: List<Factor> = [],
   pub readonly composites: List<Part> = [],
 }
   claim every part in @composites { is_composite(part.number.value()) }
+
+// Says that the effort has run out on all that's left to factor.
+pub spec fn Factoring.has_resisted(self, effort: Effort) -> Bool {
+  every part in @composites { part.has_resisted(effort) }
+}
 
 // Divides by `divisor` as often as it goes, and returns how often that was.
 fn divide_out(edit number: Nat, divisor: Nat) -> Int {
@@ -75,6 +80,7 @@ fn divide_out(edit number: Nat, divisor: Nat) -> Int {
 // Starts with trial division and the hints, which are any numbers that may share a divisor with it.
 pub fn Factoring.new(whole: Nat, hints: [Nat] = []) -> Factoring {
   require not whole.is_zero()
+  claim result.whole == whole
 
   var factoring = Factoring { whole }, left = whole
   for word in small_primes.for_trial {

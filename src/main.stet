@@ -77,11 +77,11 @@ fn prove_report(digits: Str, options: Prove) -> Report {
   // Only the search gives up, and on this number, with the effort and the sides that were asked
   // for.
   claim if succeeds and result.status is :unproven {
-    any prover.decide(tried, spent, _, sides) returned :unproven(parts) {
+    any prover.decide(tried, spent, _, sides) returned :unproven(attempt) {
       certificate.parse_number(digits.trim()) == tried
         and spent == (options.effort else prover.default_effort(tried))
         and (sides is :minus_only) == options.minus_only
-        and result.text == unproven_text(tried, spent, parts)
+        and result.text == unproven_text(tried, spent, attempt.in_the_way)
     }
   }
 
@@ -95,9 +95,9 @@ fn prove_report(digits: Str, options: Prove) -> Report {
   match prover.decide(number, effort, hints, options.sides()) {
     :prime(text) => Report { status: :prime, text }
     :composite(text) => Report { status: :composite, text }
-    :unproven(unfactored) => Report {
+    :unproven(attempt) => Report {
       status: :unproven,
-      text: unproven_text(number, effort, unfactored),
+      text: unproven_text(number, effort, attempt.in_the_way),
     }
   }
 }

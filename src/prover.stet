@@ -11,10 +11,7 @@ import ./pocklington
 import ./screening
 import ./small_primes
 
-pub type Outcome =
-  | prime(certificate: Text)
-  | composite(certificate: Text)
-  | unproven(unfactored: List<Part>)  // The composites whose factors might have given a proof.
+pub type Outcome = prime(certificate: Text) | composite(certificate: Text) | unproven(Attempt)
 
 // Which neighbors of its primes a proof may use.
 pub type Sides = minus_only | both
@@ -84,13 +81,32 @@ fn find_step(side: Side, number: Nat, factors: List<Factor>) -> Step fails Evide
 }
 
 // The work so far on a number that has no step yet.
-type Attempt {
+pub type Attempt {
   below: Factoring,
   above: Factoring?,  // none if only the minus side was tried
   failed_at: Effort,
-  in_the_way: List<Part>,  // its own composites, and those that hold up its factors
+  pub readonly in_the_way: List<Part>,  // its own composites, and those that hold up its factors
 }
   claim every part in @in_the_way { part.has_resisted(@failed_at) }
+
+spec fn lists(parts: [Part], wanted: [Part]) -> Bool {
+  every part in wanted {
+    any listed in parts { listed.number == part.number }
+  }
+}
+
+// Says that each side that was tried is this number's, and that what's left of it has had all of
+// the effort, and is listed.
+spec fn Attempt.has_run_out_on(self, number: Nat) -> Bool {
+  @below.whole.value() == number.value() - 1
+    and @below.has_resisted(@failed_at)
+    and lists(@in_the_way, @below.composites)
+    and if @above is some(above) {
+      above.whole.value() == number.value() + 1
+        and above.has_resisted(@failed_at)
+        and lists(@in_the_way, above.composites)
+    }
+}
 
 type Search {
   bits: Int,  // the length of the number that was asked about
@@ -102,6 +118,7 @@ type Search {
   stuck: Map<Nat, Attempt> = Map(),
   plans: Plans = Plans.new(),
 }
+  claim every number, attempt in @stuck { attempt.has_run_out_on(number) }
 
 // Returns true if trying again, with this effort and these sides, would do nothing new.
 fn Attempt.covers(self, effort: Effort, sides: Sides) -> Bool {
@@ -160,7 +177,11 @@ fn Search.try_side(
   edit factoring: Factoring,
   effort: Effort,
 ) -> Bool fails Evidence {
+  claim factoring.whole == old factoring.whole
+  claim if succeeds and not result { factoring.has_resisted(effort) }
+
   level = @effort_for(number, effort)
+  proof curve_plan.more_effort_has_more_curves(effort, level)
   var unproven = Set<Nat>()
   loop {
     usable = factoring.factors.filter(factor => not unproven.has(factor.prime))
@@ -202,13 +223,15 @@ fn Search.try_factor(edit self, prime: Nat, effort: Effort) -> Bool fails Eviden
 
 // Lists each composite once, though several of the factors may be stuck on the same one.
 fn Search.obstacles(self, factoring: Factoring, effort: Effort) -> List<Part> {
-  proved require every part in factoring.composites { part.has_resisted(effort) }
+  proved require factoring.has_resisted(effort)
+  claim lists(result, factoring.composites)
   claim every part in result { part.has_resisted(effort) }
 
   var parts = List<Part>()
   add_new(edit parts, factoring.composites)
   for factor in factoring.factors {
     if @stuck.get(factor.prime) is some(attempt) and attempt.covers(effort, @sides) {
+      proof curve_plan.more_effort_has_more_curves(effort, attempt.failed_at)
       add_new(edit parts, attempt.in_the_way)
     }
   }
@@ -217,6 +240,9 @@ fn Search.obstacles(self, factoring: Factoring, effort: Effort) -> List<Part> {
 }
 
 fn add_new(edit parts: List<Part>, more: [Part]) {
+  claim (old parts).is_prefix_of(parts) and lists(parts, more)
+  claim every part in parts { (old parts).has(part) or more.has(part) }
+
   for part in more {
     if not parts.any(known => known.number == part.number) { parts.push(part) }
   }
@@ -244,6 +270,14 @@ fn Search.outcome_for_prime(self, number: Nat) -> Outcome {
 // Fails with the evidence if the number is composite.
 fn look_for_proof(number: Nat, most_effort: Effort, hints: [Nat], sides: Sides) -> Outcome
     fails Evidence {
+  claim if succeeds and result is :unproven(stuck) {
+    stuck.has_run_out_on(number) and stuck.covers(most_effort, sides)
+  }
+
+  claim if succeeds and result is :unproven(_) {
+    screening.is_small(number) or screening.passes_rounds(number, 0, screening.thorough_rounds)
+  }
+
   if screening.find_evidence(number) is some(evidence) { fail evidence }
 
   thorough_from = min(most_effort, last_quick_effort)
@@ -267,7 +301,7 @@ fn look_for_proof(number: Nat, most_effort: Effort, hints: [Nat], sides: Sides) 
   }
 
   attempt = search.stuck.get(number) else panic("a number that has no step is stuck")
-  :unproven(attempt.in_the_way)
+  :unproven(attempt)
 }
 
 fn confirm(text: Str, expected: Verdict) {
@@ -306,8 +340,15 @@ pub fn decide(number: Nat, effort: Effort, hints: [Nat] = [], sides: Sides = :bo
   }
 
   // What it gives up on is composite, and has had all of the effort.
-  claim if result is :unproven(parts) {
-    every part in parts { part.has_resisted(effort) }
+  claim if result is :unproven(attempt) {
+    every part in attempt.in_the_way { part.has_resisted(effort) }
+  }
+
+  // It only gives up once the effort has run out on every side that it may use.
+  claim if result is :unproven(attempt) {
+    attempt.has_run_out_on(number)
+      and attempt.failed_at >= effort
+      and if sides is :both { attempt.above is not none }
   }
 
   // The count is written out, so that the claim doesn't follow a change to the search's.
@@ -322,7 +363,9 @@ pub fn decide(number: Nat, effort: Effort, hints: [Nat] = [], sides: Sides = :bo
   match outcome {
     :prime(text) => confirm(text, :prime(number))
     :composite(text) => confirm(text, :composite(number))
-    :unproven(_) => {}
+    :unproven(attempt) => {
+      proof curve_plan.more_effort_has_more_curves(effort, attempt.failed_at)
+    }
   }
 
   outcome

@@ -3,8 +3,8 @@ import ./arithmetic { minus }
 import ./helpers { is_prime_by_division, nat, small }
 
 fn Outcome.unfactored(self) -> List<Nat> {
-  :unproven(parts) = self else panic("it isn't unproven")
-  parts.map(part => part.number)
+  :unproven(attempt) = self else panic("it isn't unproven")
+  attempt.in_the_way.map(part => part.number)
 }
 
 // The tests that use this choose what's below a prime, and leave what's above it to chance.
