@@ -104,6 +104,18 @@ fn step_problem(line: Line, proven: Set<Nat>) -> Problem? {
     (result is none) == (line is :blank)
   }
 
+  // A step is faulted for its first unproven factor if it has one, and otherwise for its first
+  // flaw.
+  claim if line is :step(step) and result is some(problem) {
+    if step.factors.find_where(factor => not proven.has(factor.prime)) is some(at) {
+      problem is :unproven_factor(prime) and prime == step.factors[at].prime
+    } else {
+      problem is :flawed_step(side, flaw)
+        and side == step.side
+        and pocklington.is_first_flaw(step, flaw)
+    }
+  }
+
   if line is :blank { return none }
   :step(step) = line else return :not_a_step
   for factor in step.factors {

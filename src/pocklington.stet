@@ -87,20 +87,27 @@ pub spec fn meets_conditions(step: Step) -> Bool {
     and every factor in step.factors { settles(side, a, factor.prime.value(), n) }
 }
 
-// Says that the step really has this flaw.
-spec fn has_flaw(step: Step, flaw: Flaw) -> Bool {
+// Says that the prime is the first of the factors that the witness doesn't settle.
+spec fn is_first_unsettled(side: Side, a: Int, prime: Nat, factors: [Factor], n: Int) -> Bool {
+  factors.find_where(factor => not settles(side, a, factor.prime.value(), n)) is some(at)
+    and factors[at].prime == prime
+}
+
+// Says that the step really has this flaw, and meets the conditions that come before it.
+pub spec fn is_first_flaw(step: Step, flaw: Flaw) -> Bool {
   side = step.side
   n = step.number.value()
   a = step.witness.value()
   factored = product(step.factors)
-  match flaw {
-    :below_two => n < 2
-    :wrong_product => beside(side, n) != factored * step.rest.value()
-    :too_little_factored => least_divisor(side, factored) * least_divisor(side, factored) <= n
-    :power_is_not_one => n > 1 and reduced_power(side, a, beside(side, n), n) != unit(side) % n
-    :shares_a_divisor(prime) => not settles(side, a, prime.value(), n)
-      and any factor in step.factors { factor.prime == prime }
+  least = least_divisor(side, factored)
+  if n < 2 { return flaw is :below_two }
+  if beside(side, n) != factored * step.rest.value() { return flaw is :wrong_product }
+  if least * least <= n { return flaw is :too_little_factored }
+  if reduced_power(side, a, beside(side, n), n) != unit(side) % n {
+    return flaw is :power_is_not_one
   }
+
+  flaw is :shares_a_divisor(prime) and is_first_unsettled(side, a, prime, step.factors, n)
 }
 
 pub fn neighbor(side: Side, number: Nat) -> Nat {
@@ -197,8 +204,7 @@ fn first_unsettled(
   }
 
   claim if result is some(prime) {
-    not settles(side, origin.base, prime.value(), number.value())
-      and any factor in factors { factor.prime == prime }
+    is_first_unsettled(side, origin.base, prime, factors, number.value())
   }
 
   if factors.is_empty() { return none }
@@ -229,8 +235,8 @@ pub fn find_flaw(step: Step) -> Flaw? {
   claim (result is none) == meets_conditions(step)
   claim if result is none and has_prime_factors(step) { is_prime(step.number.value()) }
 
-  // It never blames a step for something that's right.
-  claim if result is some(flaw) { has_flaw(step, flaw) }
+  // It never blames a step for something that's right, or passes over an earlier flaw.
+  claim if result is some(flaw) { is_first_flaw(step, flaw) }
 
   proof product_splits(step.factors)
   prove if meets_conditions(step) and has_prime_factors(step) { is_prime(step.number.value()) } by {
