@@ -28,8 +28,6 @@ fn product_less(a: Nat, b: Nat, c: Nat, modulus: Nat) -> Nat {
   proved require c.value() < modulus.value()
   claim result.value() == (a.value() * b.value() - c.value()).floor_mod(modulus.value())
 
-  spec exact = a.value() * b.value() - c.value()
-  proof congruent_means_same_reduced(exact + modulus.value(), exact, modulus.value())
   remainder(a.mul(b).add(minus(modulus, c)), modulus)
 }
 

@@ -210,7 +210,6 @@ fn first_unsettled(
   if factors.is_empty() { return none }
   if factors.size == 1 {
     prove primes_of(factors) == factors[0].prime.value()
-    proof number_theory.multiple_has_no_remainder(factors[0].prime.value(), origin.exponent)
 
     // Adding `number` keeps it from going below 0.
     less_unit = raised.add(minus(number, zeroth_power(side)))

@@ -3,38 +3,9 @@ part of lucas
 
 // Congruences
 
-proof fn congruent_to_reduced(x: Int, m: Int) {
-  require m > 0
-  claim is_congruent(x.floor_mod(m), x, m)
-}
-
 pub proof fn congruent_means_same_reduced(x: Int, y: Int, m: Int) {
   require m > 0
   claim is_congruent(x, y, m) == (x.floor_mod(m) == y.floor_mod(m))
-
-  congruent_to_reduced(x, m)
-  congruent_to_reduced(y, m)
-}
-
-proof fn congruent_differences(x: Int, y: Int, u: Int, v: Int, m: Int) {
-  require is_congruent(x, y, m), is_congruent(u, v, m)
-  claim is_congruent(x - u, y - v, m)
-
-  big.difference_is_multiple(x, y, m)
-  big.difference_is_multiple(u, v, m)
-  big.congruent_by_multiple(x - u, y - v, (x - y) / m - (u - v) / m, m)
-}
-
-proof fn reduce_operands(x: Int, y: Int, z: Int, m: Int) {
-  require m > 0
-  claim (x.floor_mod(m) * y.floor_mod(m) - z.floor_mod(m)).floor_mod(m) == (x * y - z).floor_mod(m)
-
-  congruent_to_reduced(x, m)
-  congruent_to_reduced(y, m)
-  congruent_to_reduced(z, m)
-  big.congruent_products(x.floor_mod(m), x, y.floor_mod(m), y, m)
-  congruent_differences(x.floor_mod(m) * y.floor_mod(m), x * y, z.floor_mod(m), z, m)
-  congruent_means_same_reduced(x.floor_mod(m) * y.floor_mod(m) - z.floor_mod(m), x * y - z, m)
 }
 
 // Working out a term
@@ -47,10 +18,6 @@ proof fn product_of_terms(a: Int, j: Int, k: Int) {
   if k > 1 {
     product_of_terms(a, j, k - 1)
     product_of_terms(a, j, k - 2)
-    prove term(a, j + k) == a * term(a, j + k - 1) - term(a, j + k - 2)
-    prove term(a, j - k + 2) == a * term(a, j - k + 1) - term(a, j - k)
-    big.multiply_both_sides(term(a, j), term(a, k), a * term(a, k - 1) - term(a, k - 2))
-    big.multiply_both_sides(a, term(a, j) * term(a, k - 1), term(a, j + k - 1) + term(a, j - k + 1))
   }
 }
 
@@ -60,7 +27,6 @@ proof fn reduced_sum(a: Int, j: Int, k: Int, m: Int) {
     == (reduced(a, k, m) * reduced(a, j, m) - reduced(a, j - k, m)).floor_mod(m)
 
   product_of_terms(a, j, k)
-  reduce_operands(term(a, k), term(a, j), term(a, j - k), m)
 }
 
 proof fn one_more_bit(index: Int, bit: Int) {
@@ -85,7 +51,8 @@ pub proof fn terms_compose(a: Int, j: Int, k: Int, m: Int) {
 
 // Periods modulo a prime
 
-// With j = 0 or k = 0 this is plain, and Euclid's algorithm leads there.
+// An identity between V(j), V(k) and V(j+k). It's plain if j or k is 0, and Euclid's algorithm
+// leads there.
 proof fn three_terms(a: Int, j: Int, k: Int) {
   require j >= 0, k >= 0
 
@@ -110,9 +77,6 @@ proof fn divides_a_factor(p: Int, x: Int, y: Int, times: Int) {
   require is_prime(p), x * y == times * p
   claim x % p == 0 or y % p == 0
 
-  prove x.abs() * y.abs() == p * times.abs()
-
-  number_theory.multiple_has_no_remainder(p, times.abs())
   if y.abs() % p != 0 { number_theory.euclid(p, x.abs(), y.abs()) }
 }
 
@@ -121,8 +85,8 @@ proof fn repeats_after(a: Int, period: Int, k: Int, p: Int) {
   require is_prime(p), period >= 0, k >= 0, is_congruent(term(a, period), 2, p)
   claim is_congruent(term(a, k + period), term(a, k), p)
 
+  // With 2 as one of the three terms, their identity says that the prime divides the gap's square.
   three_terms(a, k, period)
-  big.difference_is_multiple(term(a, period), 2, p)
   gap = term(a, k + period) - term(a, k)
   divides_a_factor(
     p,
@@ -140,7 +104,6 @@ pub proof fn term_stays_two(a: Int, j: Int, k: Int, p: Int) {
   if k > 0 {
     term_stays_two(a, j, k - 1, p)
     repeats_after(a, j, j * (k - 1), p)
-    big.congruence_is_transitive(term(a, j * k), term(a, j * (k - 1)), 2, p)
   }
 }
 
@@ -153,8 +116,6 @@ pub proof fn common_period(a: Int, j: Int, k: Int, p: Int) {
   if k > 0 {
     term_stays_two(a, k, j / k, p)
     repeats_after(a, k * (j / k), j % k, p)
-    prove is_congruent(term(a, j), term(a, j % k), p)
-    congruent_differences(term(a, j), 2, term(a, j), term(a, j % k), p)
     common_period(a, k, j % k, p)
   }
 }
@@ -189,12 +150,6 @@ proof fn expansion_step(a: Int, n: Int, terms: Int) {
     k = terms - 1
     expansion_step(a, n, k)
     mirrored_recurrence(a, n - 1 - 2 * k)
-    prove choose(n, k) == choose(n - 1, k - 1) + choose(n - 1, k)
-    big.multiply_both_sides(
-      choose(n - 1, k),
-      a * mirrored(a, n - 1 - 2 * k),
-      mirrored(a, n - 2 * k) + mirrored(a, n - 2 * terms),
-    )
   }
 }
 
@@ -218,9 +173,6 @@ proof fn middle_terms_vanish(a: Int, p: Int, terms: Int) {
     k = terms - 1
     middle_terms_vanish(a, p, k)
     number_theory.prime_divides_choose(p, k)
-    big.difference_is_multiple(expansion(a, p, k), term(a, p), p)
-    times = (expansion(a, p, k) - term(a, p)) / p + choose(p, k) / p * mirrored(a, p - 2 * k)
-    big.congruent_by_multiple(expansion(a, p, terms), term(a, p), times, p)
   }
 }
 
@@ -234,7 +186,6 @@ proof fn prime_term_keeps_remainder(a: Int, p: Int) {
     binomial_theorem(a, p)
     middle_terms_vanish(a, p, p)
     prove expansion(a, p, p + 1) == expansion(a, p, p) + term(a, p)
-    big.difference_is_multiple(expansion(a, p, p), term(a, p), p)
     divides_a_factor(p, 2, term(a, p) - power(a, p), -((expansion(a, p, p) - term(a, p)) / p))
   }
 
@@ -248,8 +199,6 @@ pub proof fn fermat(a: Int, p: Int) {
   prime_term_keeps_remainder(a, p)
   three_terms(a, p - 1, 1)
   gap = term(a, p) - a
-  big.difference_is_multiple(term(a, p), a, p)
-  prove term(a, p + 1) == a * term(a, p) - term(a, p - 1)
 
   // The prime divides the right side, and so one of the factors on the left.
   prove (term(a, p - 1) - 2) * (term(a, p + 1) - 2) == gap * gap

@@ -106,7 +106,6 @@ proof fn halves_share_the_primes(side: Side, factors: [Factor], at: Int, origin:
 
   primes_split(factors, at)
   powers_compose(side, origin.base, origin.exponent, primes_of(factors[..at]), n)
-  powers_compose(side, origin.base, origin.exponent, primes_of(factors[at..]), n)
 }
 
 // What the theorem needs of either kind of power
@@ -127,18 +126,11 @@ proof fn period_shows_when_reduced(side: Side, a: Int, k: Int, n: Int, p: Int) {
   claim is_period(side, a, k, p) == ((x + n - unit(side)) % p == 0)
 
   exact = if side is :minus { power(a, k) } else { lucas.term(a, k) }
-  big.power_is_nonnegative(a, k)
-  prove is_period(side, a, k, p) == big.is_congruent(exact, unit(side), p) by {
-    lucas.congruent_means_same_reduced(exact, unit(side), p)
-  }
 
-  prove x == exact.floor_mod(n)
-  lucas.congruent_means_same_reduced(x + n, exact, n)
   big.difference_is_multiple(x + n, exact, n)
   big.congruent_by_multiple(x + n, exact, (x + n - exact) / n * (n / p), p)
   lucas.congruent_means_same_reduced(x + n, exact, p)
   lucas.congruent_means_same_reduced(x + n, unit(side), p)
-  lucas.congruent_means_same_reduced(exact, unit(side), p)
 }
 
 proof fn multiple_of_period(side: Side, a: Int, period: Int, times: Int, p: Int) {
@@ -220,8 +212,6 @@ proof fn period_keeps_prime(side: Side, a: Int, q: Int, n: Int, p: Int, period: 
 
   if times % q == 0 {
     exponent = period * (times / q)
-    number_theory.multiple_has_no_remainder(q, exponent)
-    prove beside(side, n) / q == exponent
     multiple_of_period(side, a, period, times / q, p)
     period_shows_when_reduced(side, a, exponent, n, p)
     number_theory.divides_gcd(p, reduced_power(side, a, exponent, n) + n - unit(side), n)
@@ -238,7 +228,6 @@ proof fn prime_divisor_is_large(step: Step, p: Int) {
   rest = step.rest.value()
   whole = beside(side, n)
   period_shows_when_reduced(side, a, whole, n, p)
-  prove is_period(side, a, whole, p) by { cases n == 2 }
 
   // The witness has a period that divides both n's neighbor and one of p's.
   period = gcd(whole, fermat_period(side, a, p))
@@ -282,10 +271,9 @@ proof fn has_no_divisor(step: Step, d: Int) {
   if n % d == 0 {
     divisor_is_large(step, d)
     divisor_is_large(step, n / d)
+    least = least_divisor(step.side, product(step.factors))
 
     // Two divisors that large would multiply to more than n.
-    least = least_divisor(step.side, product(step.factors))
-    prove least >= 0
     prove least * least <= n / d * d
   }
 }
