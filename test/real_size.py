@@ -130,9 +130,11 @@ code, certificate = run(["generate", "--digits", 1000, "--seed", 1])
 assert code == 0 and len(str(proven_prime(certificate))) == 1000
 code, certificate = run(["generate", "--bits", 2048])
 assert code == 0 and proven_prime(certificate).bit_length() == 2048
+assert "plus-step" not in certificate
 
 # The number of cores changes nothing.
-for arguments in [["generate", "--digits", 300, "--seed", 7], ["prove", 2**255 - 19]]:
+for arguments in [["generate", "--digits", 300, "--seed", 7], ["prove", 2**255 - 19],
+                  ["prove", math.factorial(166) - 1]]:
     assert run(arguments, cores=1) == run(arguments)
 
 # A long certificate, and a fault at its very end.
