@@ -1,7 +1,8 @@
 # Notes
 
 ## Open questions about the spec
-None.
+- **Should the default effort drop sooner, now that giving up takes two to four times as long?** At
+  1,200 bits that can be two minutes. I kept the defaults, since a lower one would cost proofs.
 
 ## Rules that must always hold
 1. A number is called prime only with a certificate that passes the checker.

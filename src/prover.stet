@@ -314,7 +314,7 @@ fn confirm(text: Str, expected: Verdict) {
   if verdict != expected { panic("the search made a certificate for another number") }
 }
 
-// Longer numbers get less, so that giving up takes under a minute up to a few thousand digits.
+// Longer numbers get less, so that giving up takes a minute or two up to a few thousand digits.
 pub fn default_effort(number: Nat) -> Effort {
   // However long the number is, it gets more than trial division.
   claim result >= 1
