@@ -1,8 +1,7 @@
 # Notes
 
 ## Open questions about the spec
-- **Should the default effort drop sooner, now that giving up takes two to four times as long?** At
-  1,200 bits that can be two minutes. I kept the defaults, since a lower one would cost proofs.
+None.
 
 ## Rules that must always hold
 1. A number is called prime only with a certificate that passes the checker.
@@ -13,12 +12,16 @@
 6. A new prime has exactly the length that I asked for.
 7. The second side never costs a proof: what `--minus-only` proves is also proved without it, at the same effort and with the same hints.
 8. Without `--minus-only`, a number is called unproven only when the effort has run out on both sides.
+9. `--short` never changes the verdict or the exit code, or which prime a seed gives.
+10. Without `--short`, a certificate has a step for every prime that it rests on, apart from 2.
+11. A sound certificate that has all of those steps is accepted, as it was before they could be left out.
 
 ## Other rules that a user would notice
 - A certificate's verdict has to be on its first line. After that, blank lines are skipped, but count in line numbers.
 - Every line has to be sound, even a step that the verdict doesn't need, or a second piece of evidence.
 - If every line is sound but none settles the verdict, the fault is at line 1.
-- `prime 2` is a whole certificate.
+- Only a prime below 1,000,000 can go without a step, since rule 2 comes first. `check` divides to find out, and reports 0, 1 or a composite as it does any other missing step.
+- A small prime's step is checked wherever it stands, but needn't come before the steps that use it.
 - An unreadable line under `prime N` is told to look like a `step`, even if it begins with `plus-step`.
 - `check` has no limit on what a certificate can cost. A step's time grows with the cube of its number's length, and the whole text is held in memory.
 - 0 and 1 are neither prime nor composite, so `prove` refuses them as bad input.
