@@ -24,6 +24,15 @@ pub type Verdict = prime(Nat) | composite(Nat)
 
 pub type Line = heading(Verdict) | step(Step) | evidence(Evidence) | blank | unreadable
 
+// A prime below this needs no step.
+pub const small_limit = 1_000_000
+
+// Returns the number as a word, if it's below that limit.
+pub fn as_small(number: Nat) -> u32? {
+  word = try number.to_u64()
+  if word < small_limit { u32(word) } else { none }
+}
+
 pub Factor is Shown {
   fn text(self) -> Text {
     if @exponent == 1 { "{@prime}" } else { "{@prime}^{@exponent}" }

@@ -1,6 +1,6 @@
 // Checks a whole certificate. It uses nothing of the search that makes one.
 import big { Nat }
-import ./arithmetic { common_divisor, is_less, is_one, is_same, minus, one, power_mod, two }
+import ./arithmetic { common_divisor, is_less, is_one, is_same, minus, one, power_mod }
 import ./certificate { Evidence, Line, Side, Verdict }
 import ./number_theory { is_composite, is_prime }
 import ./pocklington
@@ -47,9 +47,17 @@ pub Fault is Shown {
   fn text(self) -> Text { "faulty at line {@line_number}: {@problem.message()}" }
 }
 
-// Says that the number is 2, or has a step among these lines.
+spec fn has_step(number: Nat, lines: [Line]) -> Bool {
+  any line in lines { line is :step(step) and step.number == number }
+}
+
+// The limit is written out, so that the claims don't follow a change to the code's.
+spec fn needs_no_step(number: Nat) -> Bool {
+  number.value() < 1_000_000 and is_prime(number.value())
+}
+
 spec fn is_covered(number: Nat, lines: [Line]) -> Bool {
-  number == two or any line in lines { line is :step(step) and step.number == number }
+  needs_no_step(number) or has_step(number, lines)
 }
 
 spec fn is_true_evidence(evidence: Evidence, n: Int) -> Bool {
@@ -92,14 +100,33 @@ spec fn is_first_fault(lines: [Line], line_number: Int, verdict: Verdict) -> Boo
     and not is_sound_up_to(lines, line_number, verdict)
 }
 
+// A small number that has no step isn't taken on trust.
+fn is_small_prime(number: Nat) -> Bool {
+  claim result == needs_no_step(number)
+
+  small = certificate.as_small(number) else return false
+  var divisor: u32 = 2
+  while divisor * divisor <= small {
+    if small % divisor == 0 { return false }
+    divisor += 1
+  }
+
+  small >= 2
+}
+
+fn is_known_prime(number: Nat, proven: Set<Nat>) -> Bool {
+  proven.has(number) or is_small_prime(number)
+}
+
 // Returns what's wrong with a line under a `prime` heading, given the primes proved above it.
 fn step_problem(line: Line, proven: Set<Nat>) -> Problem? {
   proved require every prime in proven { is_prime(prime.value()) }
   claim if result is none and line is :step(step) { is_prime(step.number.value()) }
   claim if line is :step(step) {
     (result is none)
-      == (pocklington.meets_conditions(step)
-        and every factor in step.factors { proven.has(factor.prime) })
+      == (pocklington.meets_conditions(step) and every factor in step.factors {
+        proven.has(factor.prime) or needs_no_step(factor.prime)
+      })
   } else {
     (result is none) == (line is :blank)
   }
@@ -107,7 +134,7 @@ fn step_problem(line: Line, proven: Set<Nat>) -> Problem? {
   // A step is faulted for its first unproven factor if it has one, and otherwise for its first
   // flaw.
   claim if line is :step(step) and result is some(problem) {
-    if step.factors.find_where(factor => not proven.has(factor.prime)) is some(at) {
+    if step.factors.find_where(factor => not is_known_prime(factor.prime, proven)) is some(at) {
       problem is :unproven_factor(prime) and prime == step.factors[at].prime
     } else {
       problem is :flawed_step(side, flaw)
@@ -119,7 +146,7 @@ fn step_problem(line: Line, proven: Set<Nat>) -> Problem? {
   if line is :blank { return none }
   :step(step) = line else return :not_a_step
   for factor in step.factors {
-    if not proven.has(factor.prime) { return :unproven_factor(factor.prime) }
+    if not is_known_prime(factor.prime, proven) { return :unproven_factor(factor.prime) }
   }
 
   :flawed_step(step.side, try pocklington.find_flaw(step))
@@ -132,11 +159,10 @@ fn check_prime(number: Nat, lines: [Line]) {
   claim if fails Fault(fault) { is_first_fault(lines, fault.line_number, :prime(number)) }
 
   var proven = Set<Nat>()
-  proven.add(two)
   for index in 1..lines.size {
     // Nothing gets into the set but a true prime, so a later step can rest on any of them.
     invariant every prime in proven { is_prime(prime.value()) }
-    invariant every prime: Nat { proven.has(prime) == is_covered(prime, lines[..index]) }
+    invariant every prime: Nat { proven.has(prime) == has_step(prime, lines[..index]) }
     invariant is_sound_up_to(lines, index, :prime(number))
 
     line = lines[index]
@@ -147,7 +173,9 @@ fn check_prime(number: Nat, lines: [Line]) {
     if line is :step(step) { proven.add(step.number) }
   }
 
-  if not proven.has(number) { fail Fault { line_number: 1, problem: :no_step_for_heading } }
+  if not is_known_prime(number, proven) {
+    fail Fault { line_number: 1, problem: :no_step_for_heading }
+  }
 }
 
 fn shows_composite(evidence: Evidence, number: Nat) -> Bool {

@@ -1,4 +1,5 @@
 import tasks
+import ./helpers { is_prime_by_division }
 
 const million = """
   prime 1000003
@@ -50,8 +51,17 @@ test "of two faults, the first is reported, even if the second is unreadable" {
   }
 }
 
-test "a certificate is faulty without any one of its lines, or with any two swapped" {
-  lines = million.lines()
+const large_steps = """
+  prime 3456010469
+  step 1000003 witness 2 rest 6 factors 166667
+  step 36000109 witness 2 rest 36 factors 1000003
+  step 864002617 witness 2 rest 24 factors 36000109
+  step 3456010469 witness 2 rest 4 factors 864002617
+  """
+
+test "a certificate of large steps is faulty without any one line, or with any two swapped" {
+  expect outcome(large_steps) == "prime 3456010469"
+  lines = large_steps.lines()
   for i in 0..lines.size {
     var shorter = copy lines
     _ = shorter.remove(i)
@@ -95,12 +105,15 @@ test "a composite needs evidence, and nothing else" {
     == "faulty at line 2: expected `divisor D` or `fermat-witness A`"
 }
 
-test "damage never makes the checker hang, or accept another number" (at: u16, byte: u8?) {
+test "damage never makes the checker hang, or accept an unproven number" (at: u16, byte: u8?) {
   var damaged = copy million.bytes
   index = Int(at) % damaged.size
   if byte is some(new_byte) { damaged[index] = new_byte } else { damaged.truncate(index) }
   limits = tasks.Limits { cpu: :total(1s), memory: 1 << 28 }
   said = tasks.isolated(limits: limits, () => outcome(damaged.utf8_lossy()))
+
+  // Losing the first digit leaves 000003, which needs no step.
+  if index == "prime ".size and said == "prime 3" { return }
   expect said == "prime 1000003" or said.starts_with("faulty at line ")
 }
 
@@ -128,8 +141,8 @@ test "either kind of step may rest on the other, or settle the first line" {
 
 test "a plus-step is faulted for the first condition that it breaks" {
   three = "step 3 witness 2 rest 1 factors 2"
-  expect outcome("prime 1\nplus-step 1 witness 3 rest 1 factors 2 7 3")
-    == "faulty at line 2: no earlier step proves the factor 7 prime"
+  expect outcome("prime 1\nplus-step 1 witness 3 rest 1 factors 2 1000033 1000003")
+    == "faulty at line 2: no earlier step proves the factor 1000033 prime"
   expect outcome("prime 1\nplus-step 1 witness 3 rest 1 factors 2")
     == "faulty at line 2: N has to be above 1"
   expect outcome(mixed.replace("step 269", "plus-step 269"))
@@ -144,8 +157,85 @@ test "a plus-step is faulted for the first condition that it breaks" {
 
 test "the other rules for steps apply to a plus-step" {
   seven = "plus-step 7 witness 3 rest 1 factors 2^3"
-  expect check("prime 11\n{seven}") fails Fault { line_number: 1, problem: :no_step_for_heading }
+  expect check("prime 1000003\n{seven}") fails Fault {
+    line_number: 1,
+    problem: :no_step_for_heading,
+  }
+
   expect check("composite 15\n{seven}") fails Fault { line_number: 2, problem: :not_evidence }
   expect check("prime 7\n{seven}^1") fails Fault { line_number: 2, problem: :not_a_step }
   expect check("prime 7\n{seven}\n{seven} 2") fails Fault { line_number: 3, .. }
+}
+
+// Short certificates
+
+test "a number needs no step exactly when it's a prime below a million" {
+  // 997^2 is the last square of a prime below the limit. 2^32 + 3 and 2^64 + 3 both end like 3.
+  start = each(0, 997 * 997 - 100, 1_000_000 - 100, 1 << 32)
+  for number in start..start + 200 {
+    expect outcome("prime {number}\n")
+      == if number < 1_000_000 and is_prime_by_division(number) {
+        "prime {number}"
+      } else {
+        "faulty at line 1: no step proves this number"
+      }
+  }
+
+  expect check("prime 18446744073709551619") fails Fault { problem: :no_step_for_heading, .. }
+}
+
+test "a small factor needs no step, in either kind of step" {
+  expect outcome(
+    "prime 20001442004147\n"
+      + "plus-step 20001442004147 witness 3 rest 2650884 factors 11^2 127 491\n"
+  ) == "prime 20001442004147"
+
+  number = "57896044618658097711785492504343953926634992332820282019728792003956564819949"
+  factor = "74058212732561358302231226437062788676166966415465897661863160754340907"
+  rest = "226337107439344281818252539631594403"
+  expect outcome("""
+    prime {number}
+    step 1923133 witness 2 rest 516 factors 3727
+    step 31757755568855353 witness 19 rest 96057473 factors 2^3 3 31 107 4153
+    step {factor} witness 2 rest {rest} factors 2 353 57467 132049 1923133 31757755568855353
+    step {number} witness 2 rest 781764 factors {factor}
+
+    """)
+    == "prime {number}"
+}
+
+test "any of the small steps can be left out, and the others can come in any order" {
+  lines = million.lines()
+  var steps = List<Str>()
+  for line in lines[1..5] {
+    if each(true, false) { steps.push(line) }
+  }
+
+  steps.push(lines[5])
+  if each(true, false) { steps.reverse() }
+  expect outcome("{lines[0]}\n{steps.join("\n")}") == "prime 1000003"
+}
+
+test "a factor of a million or more still needs a step" {
+  expect outcome("prime 36000109\nstep 36000109 witness 2 rest 36 factors 1000003\n")
+    == "faulty at line 2: no earlier step proves the factor 1000003 prime"
+}
+
+test "a small step that's given is still checked" {
+  expect outcome("""
+    prime 1000003
+    step 166667 witness 2 rest 335 factors 499
+    step 1000003 witness 2 rest 6 factors 166667
+    """)
+    == "faulty at line 2: the rest times the factors isn't N - 1"
+  expect outcome("prime 7\nplus-step 7 witness 3 rest 2 factors 2^3")
+    == "faulty at line 2: the rest times the factors isn't N + 1"
+}
+
+test "a small composite can't stand in for a prime factor" {
+  // Each step meets every other condition, though 15 and 9 are composite.
+  expect outcome("prime 15\nstep 15 witness 14 rest 1 factors 14")
+    == "faulty at line 2: no earlier step proves the factor 14 prime"
+  expect outcome("prime 9\nplus-step 9 witness 7 rest 1 factors 10")
+    == "faulty at line 2: no earlier step proves the factor 10 prime"
 }
