@@ -25,7 +25,7 @@ pub type Verdict = prime(Nat) | composite(Nat)
 pub type Line = heading(Verdict) | step(Step) | evidence(Evidence) | blank | unreadable
 
 // A prime below this needs no step.
-pub const small_limit = 1_000_000
+const small_limit = 1_000_000
 
 // Returns the number as a word, if it's below that limit.
 pub fn as_small(number: Nat) -> u32? {
@@ -107,9 +107,21 @@ fn parse_words(words: [Str]) -> Line? {
   }
 }
 
+fn parse_line(line: Str) -> Line { parse_words(line.words().list()) else :unreadable }
+
 // Returns one item for each line, so that a fault above an unreadable line can be reported first.
 pub fn parse(text: Str) -> List<Line> {
   claim result.size == text.lines().size
 
-  text.lines().map(line => parse_words(line.words().list()) else :unreadable)
+  text.lines().map(line => parse_line(line))
+}
+
+pub fn without_small_steps(text: Str) -> Text {
+  var kept = ""
+  for line in text.lines() {
+    if parse_line(line) is :step(step) and as_small(step.number) is not none { continue }
+    kept.add("{line}\n")
+  }
+
+  kept
 }

@@ -44,3 +44,17 @@ test "a number may be longer than the library's usual limit" {
   digits = "7".repeat(5_001)
   expect parse_number(digits)?.decimal() == digits
 }
+
+test "just the steps below a million are left out, and the others keep their order" (
+  heading: Nat,
+  drawn: List<(Step, i8?)>,
+) {
+  limit = Nat.from_u64(1_000_000)
+  steps = drawn.filter(((step, _)) => not step.factors.is_empty()).map(((step, offset)) => Step {
+    ..step,
+    number: offset.map(near => Nat.from_u64(u64(1_000_000 + Int(near)))) else step.number,
+  })
+
+  expect without_small_steps(for_prime(heading, steps))
+    == for_prime(heading, steps.filter(step => step.number.compare(limit) >= 0))
+}

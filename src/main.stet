@@ -21,6 +21,7 @@ data Prove {
   effort: Effort?,    // how hard to factor; by default up to 4, and less for long numbers
   hints: List<Text>,  // a known factor of the number plus or minus 1, or of any that's needed
   minus_only: Bool,   // factor only the number below each prime, so that there's no plus-step
+  short: Bool,        // leave out the steps for primes below 1,000,000
 }
 
 fn Prove.sides(self) -> prover.Sides {
@@ -31,6 +32,7 @@ data Generate {
   digits: generator.DigitCount?,  // its length in decimal digits
   bits: generator.BitCount?,      // its length in bits
   seed: u64?,                     // the same seed gives the same prime
+  short: Bool,                    // leave out the steps for primes below 1,000,000
 }
 
 Command is cli.Cli
@@ -64,6 +66,10 @@ fn unproven_text(number: Nat, effort: Effort, unfactored: [Part]) -> Text {
   text
 }
 
+fn prime_report(number: Nat, full: Str, is_short: Bool) -> Report {
+  Report { status: :prime, text: if is_short { prover.shorten(full, number) } else { full } }
+}
+
 fn prove_report(digits: Str, options: Prove) -> Report {
   // The status is what `check` would say of the text, about the number that was asked for.
   claim if succeeds {
@@ -93,7 +99,7 @@ fn prove_report(digits: Str, options: Prove) -> Report {
   effort = options.effort else prover.default_effort(number)
   hints = options.hints.map(hint => read_number(hint, "a hint"))
   match prover.decide(number, effort, hints, options.sides()) {
-    :prime(text) => Report { status: :prime, text }
+    :prime(text) => prime_report(number, text, options.short)
     :composite(text) => Report { status: :composite, text }
     :unproven(attempt) => Report {
       status: :unproven,
@@ -119,7 +125,8 @@ fn generate_report(options: Generate) -> Report {
   }
 
   seed = options.seed else Random.bytes(8).load_le64(0)
-  Report { status: :prime, text: generator.generate(length, seed).certificate }
+  new = generator.generate(length, seed)
+  prime_report(new.number, new.certificate, options.short)
 }
 
 fn status_of(verdict: Verdict) -> Status {

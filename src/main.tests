@@ -111,6 +111,54 @@ test "generate needs one length that a prime can have" with scenarios {
   })
 }
 
+test "--short leaves out the steps below a million" with scenarios {
+  with_tool(() => {
+    expect run_command("prove 1000003 --short")
+      == CommandResult { stdout: "prime 1000003\nstep 1000003 witness 2 rest 6 factors 166667\n" }
+    expect run_command("prove 999983 --short") == CommandResult { stdout: "prime 999983\n" }
+    expect run_command("prove --short", input: "2") == CommandResult { stdout: "prime 2\n" }
+    expect run_command("check", input: "prime 999983\n")
+      == CommandResult { stdout: "prime 999983\n" }
+    expect run_command("prove 20001442004147 --effort 0 --short") == CommandResult {
+      stdout: "prime 20001442004147\n"
+        + "plus-step 20001442004147 witness 3 rest 2650884 factors 11^2 127 491\n",
+    }
+
+    expect run_command("generate --bits 64 --seed 1 --short") == CommandResult {
+      stdout: "prime 14006783954994164479\n"
+        + "step 7487862131 witness 2 rest 30170 factors 248189\n"
+        + "step 14006783954994164479 witness 2 rest 1870598538 factors 7487862131\n",
+    }
+  })
+}
+
+fn is_small_step(line: Str) -> Bool {
+  line.words().list() is ["step" | "plus-step", number, ..] and number.size <= "999999".size
+}
+
+test "--short changes nothing else, whatever the verdict and the other options" with scenarios {
+  with_tool(() => {
+    for command in [
+      "prove 1",
+      "prove 561",
+      "prove 1000036000099",
+      "prove 5952800463308374667",
+      "prove 5952800463308374667 --effort 0",
+      "prove 5952800463308374667 --effort 0 --hint 123286643",
+      "prove 20001442004147 --minus-only",
+      "prove 20001442004147 --minus-only --effort 0",
+      "generate",
+      "generate --digits 6 --seed 2",
+      "generate --digits 7 --seed 2",
+      "generate --digits 40 --seed 3",
+    ] {
+      full = run_command(command)
+      kept = full.stdout.lines().filter(line => not is_small_step(line)).map(line => "{line}\n")
+      expect run_command("{command} --short") == CommandResult { ..full, stdout: kept.join("") }
+    }
+  })
+}
+
 test "check reads a file or standard input" with scenarios {
   with_tool(() => {
     expect run_command("check 13.txt") == CommandResult { stdout: "prime 13\n" }

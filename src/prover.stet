@@ -314,6 +314,15 @@ fn confirm(text: Str, expected: Verdict) {
   if verdict != expected { panic("the search made a certificate for another number") }
 }
 
+// Leaves the small steps out of a prime's certificate. What remains goes through the checker too.
+pub fn shorten(text: Str, number: Nat) -> Text {
+  claim checker.check(result) == :prime(number)
+
+  short = certificate.without_small_steps(text)
+  confirm(short, :prime(number))
+  short
+}
+
 // Longer numbers get less, so that giving up takes a minute or two up to a few thousand digits.
 pub fn default_effort(number: Nat) -> Effort {
   // However long the number is, it gets more than trial division.
