@@ -48,6 +48,20 @@ test "a certificate leaves out the factors that it doesn't need" {
     == :prime("prime 1179649\nstep 1179649 witness 19 rest 9 factors 2^17\n")
 }
 
+// The checker wouldn't miss a small step, but a reader's checker may.
+test "a certificate has a step for every factor but 2, however small" (side: Side, factor: u32) {
+  number = prime_with(side, small(Int(factor) + 2))
+  :prime(text) = decide(number, 1) else panic("it isn't proved")
+  var proven = Set.of([two])
+  for line in certificate.parse(text)[1..] {
+    :step(step) = line else panic("it isn't a step")
+    expect step.factors.all(used => proven.has(used.prime))
+    proven.add(step.number)
+  }
+
+  expect proven.has(number)
+}
+
 test "a prime that no small number is a witness for" {
   expect decide(nat("10888869450418352160768000001"), 0) is :prime(_)  // 27! + 1
 }

@@ -57,6 +57,16 @@ def expect_prime(n, *options):
     return certificate
 
 
+def expect_short(*arguments):
+    _, full = run(arguments)
+    heading, *steps = full.splitlines(keepends=True)
+    assert len(steps) > 0 and proven_prime(full)
+    short = heading + "".join(step for step in steps if int(step.split()[1]) >= 1_000_000)
+    assert run([*arguments, "--short"]) == (0, short)
+    assert run(["check"], short) == (0, heading)
+    return short
+
+
 def expect_composite(n):
     code, certificate = run(["prove"], str(n))
     verdict, number, kind, given = certificate.split()
@@ -132,6 +142,11 @@ code, certificate = run(["generate", "--bits", 2048])
 assert code == 0 and proven_prime(certificate).bit_length() == 2048
 assert "plus-step" not in certificate
 
+assert expect_short("prove", 2**255 - 19).count("step") == 4
+expect_short("prove", math.factorial(427) + 1, "--minus-only")
+expect_short("prove", math.factorial(469) - 1)
+expect_short("generate", "--digits", 1000, "--seed", 1)
+
 # The number of cores changes nothing.
 for arguments in [["generate", "--digits", 300, "--seed", 7], ["prove", 2**255 - 19],
                   ["prove", math.factorial(166) - 1]]:
@@ -142,3 +157,7 @@ steps = "prime 3\n" + "step 3 witness 2 rest 1 factors 2\n" * 100_000
 assert run(["check"], steps) == (0, "prime 3\n")
 assert run(["check"], steps + "step 9 witness 2 rest 1 factors 2^3\n") == (
     4, "faulty at line 100002: witness^(N-1) isn't 1 modulo N\n")
+
+# Many factors that have no step, and take the longest to test.
+steps = "prime 11999797\n" + "step 11999797 witness 2 rest 12 factors 999983\n" * 100_000
+assert run(["check"], steps, timeout=20) == (0, "prime 11999797\n")
