@@ -92,6 +92,18 @@ spec fn proves(lines: [Line], verdict: Verdict) -> Bool {
   }
 }
 
+// Says that the lines prove the number with no step left out, apart from 2's.
+spec fn proves_in_full(lines: [Line], number: Nat) -> Bool {
+  (number.value() == 2 or has_step(number, lines)) and every index in 1..lines.size {
+    lines[index] is :blank
+      or (lines[index] is :step(step)
+        and pocklington.meets_conditions(step)
+        and every factor in step.factors {
+          factor.prime.value() == 2 or has_step(factor.prime, lines[..index])
+        })
+  }
+}
+
 // Says that this is the first line that isn't sound. If they all are, the heading is at fault.
 spec fn is_first_fault(lines: [Line], line_number: Int, verdict: Verdict) -> Bool {
   if line_number == 1 { return is_sound_up_to(lines, lines.size, verdict) }
@@ -105,13 +117,17 @@ fn is_small_prime(number: Nat) -> Bool {
   claim result == needs_no_step(number)
 
   small = certificate.as_small(number) else return false
+  if small < 2 { return false }
   var divisor: u32 = 2
   while divisor * divisor <= small {
+    invariant every tried in 2..Int(divisor) { Int(small) % tried != 0 }
+
     if small % divisor == 0 { return false }
     divisor += 1
   }
 
-  small >= 2
+  proof number_theory.trial_division_is_enough(small, divisor)
+  true
 }
 
 fn is_known_prime(number: Nat, proven: Set<Nat>) -> Bool {
@@ -156,6 +172,7 @@ fn check_prime(number: Nat, lines: [Line]) {
   proved require lines.size > 0 and lines[0] is :heading(_)
   claim if succeeds { is_prime(number.value()) }
   claim succeeds == proves(lines, :prime(number))
+  claim if proves_in_full(lines, number) { succeeds }
   claim if fails Fault(fault) { is_first_fault(lines, fault.line_number, :prime(number)) }
 
   var proven = Set<Nat>()

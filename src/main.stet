@@ -66,6 +66,10 @@ fn unproven_text(number: Nat, effort: Effort, unfactored: [Part]) -> Text {
   text
 }
 
+spec fn is_printed_as(full: Str, is_short: Bool, text: Str) -> Bool {
+  if is_short { text == certificate.without_small_steps(full) } else { text == full }
+}
+
 fn prime_report(number: Nat, full: Str, is_short: Bool) -> Report {
   Report { status: :prime, text: if is_short { prover.shorten(full, number) } else { full } }
 }
@@ -89,6 +93,20 @@ fn prove_report(digits: Str, options: Prove) -> Report {
         and (sides is :minus_only) == options.minus_only
         and result.text == unproven_text(tried, spent, attempt.in_the_way)
     }
+  }
+
+  // The search isn't told of --short, and its verdict stands. Only a prime's text can change.
+  claim if succeeds {
+    last prover.decide(tried, spent, known, sides) returned outcome
+      and certificate.parse_number(digits.trim()) == tried
+      and spent == (options.effort else prover.default_effort(tried))
+      and known == options.hints.map(hint => read_number(hint, "a hint"))
+      and (sides is :minus_only) == options.minus_only
+      and match outcome {
+        :prime(full) => result.status is :prime and is_printed_as(full, options.short, result.text)
+        :composite(text) => result.status is :composite and result.text == text
+        :unproven(_) => result.status is :unproven
+      }
   }
 
   number = read_number(digits, "the number")
@@ -116,6 +134,17 @@ fn generate_report(options: Generate) -> Report {
         generator.has_length(number.value(), :digits(count))
       })
       and (if options.bits is some(count) { generator.has_length(number.value(), :bits(count)) })
+  }
+
+  // The prime is the one that the seed gives, with or without --short.
+  claim if succeeds {
+    any generator.generate(asked, used) returned made {
+      (if options.seed is some(given) { used == given })
+        and (if options.digits is some(count) { asked == :digits(count) })
+        and (if options.bits is some(count) { asked == :bits(count) })
+        and checker.check(result.text) == :prime(made.number)
+        and is_printed_as(made.certificate, options.short, result.text)
+    }
   }
 
   length: generator.Length = match (options.digits, options.bits) {

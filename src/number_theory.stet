@@ -41,6 +41,25 @@ pub proof fn divides_gcd(d: Int, a: Int, b: Int) {
   if b > 0 { divides_gcd(d, b, a % b) }
 }
 
+// Divisors come in pairs, and one of each pair is no more than the square root.
+proof fn has_no_large_divisor(n: Int, end: Int, d: Int) {
+  require 2 <= end <= d < n, end * end > n, every tried in 2..end { n % tried != 0 }
+  claim n % d != 0
+
+  if n % d == 0 {
+    other = n / d
+    prove 2 <= other < end
+    prove n % other != 0
+    multiple_has_no_remainder(other, d)
+  }
+}
+
+pub proof fn trial_division_is_enough(n: Int, end: Int) {
+  require n >= 2, end >= 2, end * end > n, every d in 2..end { n % d != 0 }
+  claim is_prime(n)
+  prove every d in end..n { n % d != 0 } by { has_no_large_divisor(n, end, d) }
+}
+
 // Euclid's lemma: a prime that divides a product divides one of the two factors.
 pub proof fn euclid(p: Int, a: Int, b: Int) {
   require is_prime(p), a >= 0, b >= 0, a * b % p == 0, b % p != 0

@@ -316,6 +316,7 @@ fn confirm(text: Str, expected: Verdict) {
 
 // Leaves the small steps out of a prime's certificate. What remains goes through the checker too.
 pub fn shorten(text: Str, number: Nat) -> Text {
+  claim result == certificate.without_small_steps(text)
   claim checker.check(result) == :prime(number)
 
   short = certificate.without_small_steps(text)
