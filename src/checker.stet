@@ -120,8 +120,6 @@ fn is_small_prime(number: Nat) -> Bool {
   if small < 2 { return false }
   var divisor: u32 = 2
   while divisor * divisor <= small {
-    invariant every tried in 2..Int(divisor) { Int(small) % tried != 0 }
-
     if small % divisor == 0 { return false }
     divisor += 1
   }

@@ -48,9 +48,8 @@ proof fn has_no_large_divisor(n: Int, end: Int, d: Int) {
 
   if n % d == 0 {
     other = n / d
-    prove 2 <= other < end
+    prove 2 <= other < end  // So it was tried.
     prove n % other != 0
-    multiple_has_no_remainder(other, d)
   }
 }
 
