@@ -1,0 +1,49 @@
+#!/usr/bin/env python3
+"""Tests that the built program, $PROGRAM, doesn't spend minutes where seconds would do. It counts
+processor time, and compares one run with another, so neither a slow machine nor a busy one fails."""
+import math
+import os
+import resource
+import subprocess
+import sys
+
+if hasattr(sys, "set_int_max_str_digits"):
+    sys.set_int_max_str_digits(0)
+
+
+def prove(number, *options, seconds=600):
+    """Returns the exit code, the output, and the processor time, which has to be within `seconds`."""
+    limit = math.ceil(seconds)
+    before = os.times()
+    done = subprocess.run([os.environ["PROGRAM"], "prove", *map(str, [number, *options])],
+                          text=True, capture_output=True,
+                          preexec_fn=lambda: resource.setrlimit(resource.RLIMIT_CPU, (limit, limit)))
+    spent = os.times().children_user - before.children_user
+    assert done.returncode >= 0, f"it was stopped after {spent:.0f} s, with {limit} s allowed"
+    assert done.stderr == "", done.stderr
+    return done.returncode, done.stdout, spent
+
+
+# The measure is giving up on a prime of 80 digits, which takes a quarter of a second on four cores.
+code, _, measure = prove(2 * (10**39 + 3) * (3 * 10**40 + 14243) + 1, "--effort", 3, "--minus-only")
+assert code == 3
+a_few_seconds = 30 * measure
+
+# An easy side doesn't wait for a hard one. One side of each prime only needs a short base split.
+p, q = 10**23 + 117, 2 * 10**23 + 69
+prime = 226 * (p * q) ** 21 - 1
+assert prove(prime, "--effort", 4, "--short", seconds=a_few_seconds)[:2] == (0, f"""prime {prime}
+step 999650122457140001 witness 3 rest 950617283 factors 2^5 5^4 52579
+plus-step {q} witness 5 rest 200070 factors 999650122457140001
+plus-step {prime} witness 3 rest {226 * p**21} factors {q}^21
+""")
+assert prove(1376 * (p * q) ** 21 + 1, "--effort", 4, seconds=a_few_seconds)[0] == 0
+
+p, q = 10**19 + 51, 2 * 10**19 + 11
+prime = 1754 * (p * q) ** 26 - 1
+assert prove(prime, "--short", seconds=a_few_seconds)[:2] == (0, f"""prime {prime}
+step 164354743277891 witness 2 rest 12489731 factors 2 5 11 17 31 227
+step 5000000000000000003 witness 2 rest 30422 factors 164354743277891
+plus-step {q} witness 5 rest 4 factors 5000000000000000003
+plus-step {prime} witness 3 rest {1754 * p**26} factors {q}^26
+""")
