@@ -3,6 +3,7 @@
 processor time, and compares one run with another, so neither a slow machine nor a busy one fails."""
 import math
 import os
+import random
 import resource
 import subprocess
 import sys
@@ -22,6 +23,24 @@ def prove(number, *options, seconds=600):
     assert done.returncode >= 0, f"it was stopped after {spent:.0f} s, with {limit} s allowed"
     assert done.stderr == "", done.stderr
     return done.returncode, done.stdout, spent
+
+
+small_factors = math.factorial(10_000)
+draws = random.Random(1)
+
+
+def first_prime(start, stride):
+    while math.gcd(start, small_factors) != 1 or prove(start, "--effort", 0)[0] == 1:
+        start += stride
+    return start
+
+
+def draw_prime(digits):
+    return first_prime(draws.randrange(10 ** (digits - 1), 10**digits) | 1, 2)
+
+
+def prime_beside(factor, sign):
+    return first_prime(2 * factor + sign, 2 * factor)
 
 
 # The measure is giving up on a prime of 80 digits, which takes a quarter of a second on four cores.
@@ -47,3 +66,12 @@ step 5000000000000000003 witness 2 rest 30422 factors 164354743277891
 plus-step {q} witness 5 rest 4 factors 5000000000000000003
 plus-step {prime} witness 3 rest {1754 * p**26} factors {q}^26
 """)
+
+# The same goes for any long prime whose proof only has to split something short, whatever sides
+# lead there, however much effort is allowed, and even if a curve has to uncover it first.
+for signs in [[1], [-1], [1, 1], [1, -1], [-1, 1], [-1, -1]]:
+    prime = (draw_prime(20) * draw_prime(20)) ** draws.randrange(4, 30)
+    prime *= draws.choice([1, draw_prime(8)])
+    for sign in signs:
+        prime = prime_beside(prime, sign)
+    assert prove(prime, "--effort", draws.randrange(4, 8), seconds=a_few_seconds)[0] == 0
