@@ -31,10 +31,9 @@ None.
 - Verdicts, including "unproven" and "faulty", go to standard output. Only errors go to standard error.
 - Effort is counted in curves and not in time, so `prove`, and `generate` with a seed, print the same on any machine.
 - `prove` first looks for a proof by trial division and hints that has no `plus-step`, and prints that even if N + 1 would give a shorter one.
-- After that, both sides of a prime get each level of effort before either gets the next, at any depth. Within a level, N - 1 goes first.
-- A prime that's a third as long as the number runs one level ahead of it, one that's a ninth as long two, and so on up to the effort, since its curves are that much quicker. With `--minus-only`, none runs ahead.
+- No composite runs ahead before trial division and the hints have been tried on both sides, at any depth.
 - `generate` never prints a `plus-step`.
 - A number is called unproven only after 24 rounds of the strong test have found no evidence against it.
-- Before giving up, and before the number gets each level above 2, the search has given it and the factors that it found those 24 rounds. A factor that fails is split or listed like any other composite.
+- Before giving up, and before it goes on from sweep 2 or any later one, the search has given the number and the factors that it found those 24 rounds of the strong test. A factor that fails is split or listed like any other composite.
 - An unproven verdict lists at least one composite, each just once, and none that the proof found a way round. Those reached through the number's own N - 1 come before those of its N + 1. Splitting them may bring up others, further down.
 - New primes aren't spread evenly over their length: above 32 bits, the number below each has a prime factor of half its length.

@@ -32,6 +32,28 @@ pub proof fn more_effort_has_more_curves(less: Effort, more: Effort) {
   claim if less <= more { curves_up_to(less) <= curves_up_to(more) }
 }
 
+// A level takes about as long as the one before it does on a number this many times as long.
+const length_per_level = 3
+
+// Lets a number that's shorter than `bits` have its levels sooner, up to `most_effort`.
+pub data HeadStart { bits: Int, most_effort: Effort }
+
+pub const no_head_start = HeadStart { bits: 0, most_effort: 0 }
+
+// Returns the level that takes this number about as long as `effort` takes one of the full length.
+pub fn HeadStart.effort_for(self, number: Nat, effort: Effort) -> Effort {
+  claim effort <= result <= max(effort, @most_effort)
+
+  if effort == 0 { return effort }
+  var level = effort, times_shorter = @bits / number.bit_length()
+  while level < @most_effort and times_shorter >= length_per_level {
+    level += 1
+    times_shorter /= length_per_level
+  }
+
+  level
+}
+
 // Each prime of the second stage is a multiple of the stride, plus or minus one of the offsets.
 pub data Plan {
   level: Level,

@@ -3,7 +3,7 @@ import big { Nat }
 import ./arithmetic { is_less, is_one, one, quotient, remainder }
 import ./batches
 import ./certificate { Factor }
-import ./curve_plan { Effort, Plan, Plans }
+import ./curve_plan { Effort, HeadStart, Plan, Plans }
 import ./curves
 import ./number_theory { is_composite }
 import ./roots
@@ -161,15 +161,23 @@ pub fn Factoring.expose_one(edit self, hints: [Nat]) -> Bool {
 }
 
 // Runs curves until a composite splits. Returns false once the effort is used up on them all.
-pub fn Factoring.split_one(edit self, effort: Effort, edit plans: Plans) -> Bool {
+pub fn Factoring.split_one(
+  edit self,
+  effort: Effort,
+  edit plans: Plans,
+  head_start: HeadStart = curve_plan.no_head_start,
+) -> Bool {
   claim if not result {
     every part in @composites { part.has_resisted(effort) }
   }
 
-  for level in 0..effort {
+  for level in 0..max(effort, head_start.most_effort) {
+    invariant every part in @composites { part.has_resisted(min(level, effort)) }
+
     end = curve_plan.curves_up_to(level + 1)
     for at in 0..@composites.size {
       if @composites[at].curves_tried >= end { continue }
+      if level >= head_start.effort_for(@composites[at].number, effort) { continue }
       plans.make_up_to(level)
       if @composites[at].run_curves(end, plans.made[level]) is some(divisor) {
         @split(at, divisor)

@@ -109,6 +109,16 @@ test "an effort runs its first and last curves, and none of the next level's" {
   expect factoring.split_one(effort, edit plans) and factoring.composites.is_empty()
 }
 
+test "each composite gets the head start of its own length" {
+  short = nat("1000000000000000003").mul(nat("2305843009213693951"))
+  long = nat("170141183460469231731687303715884105727").mul(nat("618970019642690137449562111"))
+  var factoring = Factoring.new(short.mul(long), [short]), plans = Plans.new()
+  head_start = HeadStart { bits: 3 * short.bit_length(), most_effort: 7 }
+  expect not factoring.split_one(1, edit plans, head_start)
+  expect factoring.composites
+    == [Part { number: short, curves_tried: 64 }, Part { number: long, curves_tried: 32 }]
+}
+
 test "no piece of a split counts a curve that would split it" (draws: [u32; 4]) {
   var whole = one
   for at, draw in draws {

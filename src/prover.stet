@@ -4,7 +4,7 @@ import ./arithmetic { is_less, one, quotient, two }
 import ./batches
 import ./certificate { Evidence, Factor, Side, Step, Verdict }
 import ./checker
-import ./curve_plan { Effort, Plans }
+import ./curve_plan { Effort, HeadStart, Plans }
 import ./factoring { Factoring, Part }
 import ./number_theory { is_composite, is_prime }
 import ./pocklington
@@ -21,9 +21,6 @@ const small_witnesses = 8
 
 // Above this level, curves cost too much to spend on a number that only passed the quick rounds.
 const last_quick_effort = 2
-
-// A level takes about as long as the one before it does on a number this many times as long.
-const length_per_level = 3
 
 fn product(factors: [Factor]) -> Nat {
   var total = one
@@ -154,19 +151,11 @@ fn Search.start_factoring(self, side: Side, number: Nat) -> Factoring {
   Factoring.new(pocklington.neighbor(side, number), @hints)
 }
 
-// Returns the level that takes a short prime about as long as `effort` takes the longest. Without
-// this head start, a side that rests on a short prime would wait for the other side's long curves.
-fn Search.effort_for(self, number: Nat, effort: Effort) -> Effort {
-  claim effort <= result <= max(effort, @most_effort)
-
-  if @sides is :minus_only or effort == 0 { return effort }
-  var level = effort, times_shorter = @bits / number.bit_length()
-  while level < @most_effort and times_shorter >= length_per_level {
-    level += 1
-    times_shorter /= length_per_level
-  }
-
-  level
+// Without this, a side that only has something short to split would wait for the other side's long
+// curves.
+fn Search.head_start(self) -> HeadStart {
+  if @sides is :minus_only { return curve_plan.no_head_start }
+  HeadStart { bits: @bits, most_effort: @most_effort }
 }
 
 // Goes on factoring one neighbor of the number, until that gives a step or the effort runs out.
@@ -180,14 +169,14 @@ fn Search.try_side(
   claim factoring.whole == old factoring.whole
   claim if succeeds and not result { factoring.has_resisted(effort) }
 
-  level = @effort_for(number, effort)
-  proof curve_plan.more_effort_has_more_curves(effort, level)
+  head_start = @head_start()
+  is_thorough = head_start.effort_for(number, effort) >= @thorough_from
   var unproven = Set<Nat>()
   loop {
     usable = factoring.factors.filter(factor => not unproven.has(factor.prime))
     chosen = choose_factors(side, usable, number) else {
-      if factoring.split_one(level, edit @plans) { continue }
-      if level >= @thorough_from and factoring.expose_one(@hints) { continue }
+      if factoring.split_one(effort, edit @plans, head_start) { continue }
+      if is_thorough and factoring.expose_one(@hints) { continue }
       return false
     }
 
@@ -294,7 +283,7 @@ fn look_for_proof(number: Nat, most_effort: Effort, hints: [Nat], sides: Sides) 
   if search.try_proof(number, 0) { return search.outcome_for_prime(number) }
   search.sides = sides
 
-  // The whole tree gets each level in turn, so a hard branch can't hold up an easy way round it.
+  // Each sweep covers the whole tree, so a hard branch can't hold up an easy way round it.
   for effort in 0..=most_effort {
     if search.try_proof(number, effort) { return search.outcome_for_prime(number) }
     if effort == thorough_from and screening.look_harder(number) is some(evidence) { fail evidence }

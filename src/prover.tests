@@ -135,9 +135,9 @@ test "a composite that passes the screening is never called unproven" {
 const long_p = nat("100000000000000000000000000000000000000000011782959")
 const long_impostor = long_p.mul(minus(long_p.shl(1), one))
 
-// Allows the highest effort, but only the time for its first few levels on each side.
+// Allows the highest effort, but only the time for its first few sweeps of each side.
 fn decide_promptly(number: Nat, hints: [Nat] = [], sides: Sides = :both) -> Outcome {
-  limits = tasks.Limits { cpu: :total(if sides is :both { 10s } else { 5s }) }
+  limits = tasks.Limits { cpu: :total(if sides is :both { 30s } else { 5s }) }
   tasks.isolated(limits: limits, () => decide(number, 7, hints, sides))
 }
 

@@ -25,7 +25,7 @@ def prove(number, *options, seconds=600):
     return done.returncode, done.stdout, spent
 
 
-small_factors = math.factorial(10_000)
+small_factors = math.lcm(*range(1, 20_000))
 draws = random.Random(1)
 
 
