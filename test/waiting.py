@@ -2,28 +2,8 @@
 """Tests that the built program, $PROGRAM, doesn't spend minutes where seconds would do. It counts
 processor time, and compares one run with another, so neither a slow machine nor a busy one fails."""
 import math
-import os
 import random
-import resource
-import subprocess
-import sys
-
-if hasattr(sys, "set_int_max_str_digits"):
-    sys.set_int_max_str_digits(0)
-
-
-def prove(number, *options, seconds=600):
-    """Returns the exit code, the output, and the processor time, which has to be within `seconds`."""
-    limit = math.ceil(seconds)
-    before = os.times()
-    done = subprocess.run([os.environ["PROGRAM"], "prove", *map(str, [number, *options])],
-                          text=True, capture_output=True,
-                          preexec_fn=lambda: resource.setrlimit(resource.RLIMIT_CPU, (limit, limit)))
-    spent = os.times().children_user - before.children_user
-    assert done.returncode >= 0, f"it was stopped after {spent:.0f} s, with {limit} s allowed"
-    assert done.stderr == "", done.stderr
-    return done.returncode, done.stdout, spent
-
+from timing import expect_no_slower, primes_from, prove
 
 small_factors = math.lcm(*range(1, 20_000))
 draws = random.Random(1)
@@ -75,3 +55,19 @@ for signs in [[1], [-1], [1, 1], [1, -1], [-1, 1], [-1, -1]]:
     for sign in signs:
         prime = prime_beside(prime, sign)
     assert prove(prime, "--effort", draws.randrange(4, 8), seconds=a_few_seconds)[0] == 0
+
+# A true hint costs no time. slow/hints.py has these three at their full size.
+base = 100003 * 100019
+prime = 396754 * base**250 + 1
+plain, hinted = expect_no_slower(prime, [base], "--short")
+assert plain == hinted == [
+    0, f"prime {prime}\nstep {prime} witness 2 rest 396754 factors 100003^250 100019^250\n"]
+
+base = (10**39 + 3) * (2 * 10**39 + 11)
+prime = 501958 * base**12 + 1
+plain, hinted = expect_no_slower(prime, [base], "--effort", 3, "--minus-only")
+assert plain == hinted == [3, f"unproven {prime}\neffort 3\nunfactored {base}\n"]
+
+factors = primes_from(100_003, 300)
+plain, hinted = expect_no_slower(1980 * math.prod(factors) + 1, factors)
+assert plain[0] == hinted[0] == 0
