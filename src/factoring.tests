@@ -67,6 +67,19 @@ test "whatever the hints, a prime is found once and whole, or is still in a comp
   }
 }
 
+// Otherwise the screening and the curves would do the same work more than once.
+test "whatever the hints, no prime is left in two composites" (
+  primes: [Prime; 8],
+  hints: [[Prime; 3]; 3],
+  count: u8,
+) {
+  factoring = Factoring.new(product_of(primes), hints[..count % 4].map(hint => product_of(hint)))
+  for prime in Prime.all {
+    expect factoring.composites.count(part => remainder(part.number, small(prime.value)).is_zero())
+      <= 1
+  }
+}
+
 test "useless hints change nothing" {
   whole = product_of([:a, :b])
   expect Factoring.new(whole, [small(0), one, small(77), whole]).summary() == " | {whole}"

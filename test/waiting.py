@@ -71,3 +71,14 @@ assert plain == hinted == [3, f"unproven {prime}\neffort 3\nunfactored {base}\n"
 factors = primes_from(100_003, 300)
 plain, hinted = expect_no_slower(1980 * math.prod(factors) + 1, factors)
 assert plain[0] == hinted[0] == 0
+
+# Nor do any others, however they repeat or overlap. With no hints, a curve finds the short factor and
+# a root leaves just the bases, which resist. That's as quick as giving up can be.
+for _ in range(4):
+    bases = [draw_prime(35) * draw_prime(35) for _ in range(draws.randrange(1, 3))]
+    short, exponent = draw_prime(7), draws.randrange(6, 12) // len(bases)
+    prime = prime_beside(short * math.prod(bases) ** exponent, 1)
+    hints = [math.prod(factor ** draws.randrange(exponent) for factor in [short, *bases])
+             for _ in range(draws.randrange(1, 4))]
+    plain, hinted = expect_no_slower(prime, hints, "--effort", 3, "--minus-only")
+    assert plain[0] == hinted[0] == 3
