@@ -31,6 +31,7 @@ None.
 - Verdicts, including "unproven" and "faulty", go to standard output. Only errors go to standard error.
 - Effort is counted in curves and not in time, so `prove`, and `generate` with a seed, print the same on any machine.
 - `prove` first looks for a proof by trial division and hints that has no `plus-step`, and prints that even if N + 1 would give a shorter one.
+- Hints split a side before anything in it is screened, into pieces that share no divisor. So a repeated factor gets the curves once, and is listed without its power.
 - No composite runs ahead before trial division and the hints have been tried on both sides, at any depth.
 - `generate` never prints a `plus-step`.
 - A number is called unproven only after 24 rounds of the strong test have found no evidence against it.

@@ -77,6 +77,26 @@ fn divide_out(edit number: Nat, divisor: Nat) -> Int {
   count
 }
 
+// Returns numbers above 1 that share no divisor, such that each of the given ones is a product of
+// their powers.
+fn coprime_pieces(numbers: [Nat]) -> List<Nat> {
+  var pieces = List<Nat>()
+  for number in numbers {
+    var left = number
+    while pieces.find_where(piece => not is_one(piece.gcd(left))) is some(at) {
+      var piece = pieces.remove(at)
+      common = piece.gcd(left)
+      _ = divide_out(edit piece, common)
+      _ = divide_out(edit left, common)
+      pieces.append(coprime_pieces([common, piece]))
+    }
+
+    if not is_one(left) { pieces.push(left) }
+  }
+
+  pieces
+}
+
 // Starts with trial division and the hints, which are any numbers that may share a divisor with it.
 pub fn Factoring.new(whole: Nat, hints: [Nat] = []) -> Factoring {
   require not whole.is_zero()
@@ -91,8 +111,11 @@ pub fn Factoring.new(whole: Nat, hints: [Nat] = []) -> Factoring {
     }
   }
 
-  factoring.add_parts([Part { number: left }])
-  while factoring.split_by_hint(hints) {}
+  // Screening is slow, so it waits until the hints have split all that they can.
+  for piece in coprime_pieces([left] + hints.map(hint => hint.gcd(left))) {
+    factoring.add_parts([Part { number: piece }])
+  }
+
   factoring
 }
 
@@ -132,23 +155,9 @@ fn Factoring.split(edit self, at: Int, divisor: Nat) {
   @add_parts([Part { ..part, number: quotient(part.number, divisor) }, Part { number: divisor }])
 }
 
-fn Factoring.split_by_hint(edit self, hints: [Nat]) -> Bool {
-  for at in 0..@composites.size {
-    for hint in hints {
-      divisor = hint.gcd(@composites[at].number)
-      if not is_one(divisor) and divisor != @composites[at].number {
-        @split(at, divisor)
-        return true
-      }
-    }
-  }
-
-  false
-}
-
-// Screens the factors harder. If one turns out to be composite, it's filed as that, so that hints
-// and curves can split it, and this returns true.
-pub fn Factoring.expose_one(edit self, hints: [Nat]) -> Bool {
+// Screens the factors harder. If one turns out to be composite, it's filed as that, so that curves
+// can split it, and this returns true.
+pub fn Factoring.expose_one(edit self) -> Bool {
   claim result or identical(self, old self)
 
   at = @factors.find_where(factor => screening.look_harder(factor.prime) is not none)
@@ -156,7 +165,6 @@ pub fn Factoring.expose_one(edit self, hints: [Nat]) -> Bool {
   @rounds = screening.thorough_rounds
   exposed = @factors.remove(at)
   @add_parts([Part { number: exposed.prime }])
-  while @split_by_hint(hints) {}
   true
 }
 

@@ -80,6 +80,29 @@ test "whatever the hints, no prime is left in two composites" (
   }
 }
 
+test "hints part any two primes that they hold in another ratio than the whole does" (
+  exponents: [u8; 4],
+  hints: [[Prime; 5]; 2],
+) {
+  var primes = List<Prime>()
+  for prime in Prime.all { primes.grow_by(Int(exponents[Int(prime)]) % 5, prime) }
+  factoring = Factoring.new(product_of(primes), hints.map(hint => product_of(hint)))
+  for p in primes {
+    for q in primes {
+      if p == q { continue }
+      (ps, qs) = (primes.count(prime => prime == p), primes.count(prime => prime == q))
+      is_together =
+        factoring.composites.any(part => { remainder(part.number, product_of([p, q])).is_zero() })
+
+      // What a hint has beyond the whole says nothing.
+      expect is_together == hints.all(hint => {
+        min(hint.count(prime => prime == p), ps) * qs
+          == min(hint.count(prime => prime == q), qs) * ps
+      })
+    }
+  }
+}
+
 test "useless hints change nothing" {
   whole = product_of([:a, :b])
   expect Factoring.new(whole, [small(0), one, small(77), whole]).summary() == " | {whole}"
@@ -89,13 +112,14 @@ test "a composite that passed for a prime is filed again, and its primes are cou
   impostor = small(65_707 * 131_413)
   var alone = Factoring.new(impostor.pow(2).shl(1))
   expect alone.summary() == "2 {impostor}^2 | "
-  expect alone.expose_one([]) and alone.summary() == "2 | {impostor}"
-  expect not alone.expose_one([])
+  expect alone.expose_one() and alone.summary() == "2 | {impostor}"
+  expect not alone.expose_one()
 
   // Here one of its primes is also found by itself, after it.
-  var shared = Factoring.new(impostor.mul(small(65_707)), [impostor])
+  var shared = Factoring.new(impostor.mul(small(65_707)))
+  shared.split(0, impostor)
   expect shared.summary() == "{impostor} 65707^2 | "
-  expect shared.expose_one([]) and shared.summary() == "65707^2 131413 | "
+  expect shared.expose_one() and shared.summary() == "65707^2 131413 | "
 }
 
 test "a divisor starts the curves again, and what it leaves goes on from where it was" {

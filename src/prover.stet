@@ -176,7 +176,7 @@ fn Search.try_side(
     usable = factoring.factors.filter(factor => not unproven.has(factor.prime))
     chosen = choose_factors(side, usable, number) else {
       if factoring.split_one(effort, edit @plans, head_start) { continue }
-      if is_thorough and factoring.expose_one(@hints) { continue }
+      if is_thorough and factoring.expose_one() { continue }
       return false
     }
 

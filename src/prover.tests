@@ -137,7 +137,7 @@ const long_impostor = long_p.mul(minus(long_p.shl(1), one))
 
 // Allows the highest effort, but only the time for its first few sweeps of each side.
 fn decide_promptly(number: Nat, hints: [Nat] = [], sides: Sides = :both) -> Outcome {
-  limits = tasks.Limits { cpu: :total(if sides is :both { 30s } else { 5s }) }
+  limits = tasks.Limits { cpu: :total(if sides is :both { 10s } else { 5s }) }
   tasks.isolated(limits: limits, () => decide(number, 7, hints, sides))
 }
 
@@ -155,7 +155,11 @@ test "wherever a composite passes for a prime, it doesn't hold up an easy proof"
   // The twos make up for `beside`, which would soak up any effort, but not for the divisor too.
   beside = minus(one.shl(107), one).mul(minus(one.shl(127), one))
   number = prime_above(divisor.mul(beside).shl(beside.bit_length()))
-  expect decide_promptly(number, [divisor, p], each(Sides.all)) is :prime(_)
+
+  // A hint splits an impostor before it's screened. Without one, it has to be exposed first, and
+  // then the curves can split the short ones.
+  hints: List<Nat> = if p == long_p or each(true, false) { [divisor, p] } else { [divisor] }
+  expect decide_promptly(number, hints, each(Sides.all)) is :prime(_)
 }
 
 test "a composite that the proof found a way round isn't listed" {
@@ -320,7 +324,7 @@ test "effort and hints reach a composite through any mix of sides" {
 
 fn factor_fully(whole: Nat, effort: Effort, hints: [Nat]) -> Factoring {
   var factoring = Factoring.new(whole, hints), plans = Plans.new()
-  while factoring.split_one(effort, edit plans) or factoring.expose_one(hints) {}
+  while factoring.split_one(effort, edit plans) or factoring.expose_one() {}
   factoring
 }
 
