@@ -239,3 +239,19 @@ test "a small composite can't stand in for a prime factor" {
   expect outcome("prime 9\nplus-step 9 witness 7 rest 1 factors 10")
     == "faulty at line 2: no earlier step proves the factor 10 prime"
 }
+
+// Memory
+
+// Allows the checker as much memory again as the text takes.
+fn frugal_outcome(text: Str) -> Text {
+  tasks.isolated(limits: tasks.Limits { memory: text.size }, () => outcome(text))
+}
+
+test "blank lines take no memory" {
+  expect frugal_outcome("prime 7" + "\n".repeat(200_000)) == "prime 7"
+}
+
+test "a list of numbers takes no memory to be faulted" {
+  expect frugal_outcome("1000003\n".repeat(25_000))
+    == "faulty at line 1: expected `prime N` or `composite N`"
+}

@@ -161,3 +161,8 @@ assert run(["check"], steps + "step 9 witness 2 rest 1 factors 2^3\n") == (
 # Many factors that have no step, and take the longest to test.
 steps = "prime 11999797\n" + "step 11999797 witness 2 rest 12 factors 999983\n" * 100_000
 assert run(["check"], steps, timeout=20) == (0, "prime 11999797\n")
+
+# Files of 20 MB.
+assert run(["check"], "prime 7" + "\n" * 20_000_000) == (0, "prime 7\n")
+assert run(["check"], "1000003\n" * 2_500_000) == (
+    4, "faulty at line 1: expected `prime N` or `composite N`\n")
