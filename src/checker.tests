@@ -255,3 +255,20 @@ test "a list of numbers takes no memory to be faulted" {
   expect frugal_outcome("1000003\n".repeat(25_000))
     == "faulty at line 1: expected `prime N` or `composite N`"
 }
+
+table Piece | text: Str {
+  prime     | "prime 7"
+  composite | "composite 9"
+  step      | "step 3 witness 2 rest 1 factors 2"
+  plus_step | "plus-step 7 witness 3 rest 1 factors 2^3"
+  divisor   | "divisor 3"
+  number    | "1000003"
+  nothing   | ""
+}
+
+test "whatever is repeated, as lines or as words, it takes no memory and changes no answer" {
+  heading = each(Piece.prime, :composite, :number).text
+  piece = each(Piece.all).text + each("\n", "\r\n", " ")
+  expect frugal_outcome("{heading}\n{piece.repeat(100_000 / piece.size)}")
+    == outcome("{heading}\n{piece.repeat(2)}")
+}
