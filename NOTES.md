@@ -23,7 +23,7 @@ None.
 - Only a prime below 1,000,000 can go without a step, since rule 2 comes first. `check` divides to find out, and reports 0, 1 or a composite as it does any other missing step.
 - A small prime's step is checked wherever it stands, but needn't come before the steps that use it.
 - An unreadable line under `prime N` is told to look like a `step`, even if it begins with `plus-step`.
-- `check` has no limit on what a certificate can cost. A step's time grows with the cube of its number's length, and the whole text is held in memory.
+- A step's time in `check` grows with the cube of its number's length.
 - 0 and 1 are neither prime nor composite, so `prove` refuses them as bad input.
 - A number may have leading zeros and spaces around it, but no sign, and there's no limit on its length.
 - An exponent has to be from 1 to 2^63 - 1, and a requested length can be up to 2^32.

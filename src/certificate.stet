@@ -85,16 +85,20 @@ fn parse_factor(word: Str) -> Factor? {
   Factor { prime, exponent: try Exponent.of(try digits.parse_digits(10)) }
 }
 
-fn parse_words(words: [Str]) -> Line? {
-  match words {
+fn parse_words(take words: WordParts) -> Line? {
+  // A line can have millions of words, so only those that can come before its factors are listed.
+  var opening = List<Str>()
+  while opening.size < 7 and words.next() is some(word) { opening.push(word) }
+  match opening {
     [] => :blank
     ["prime", number] => :heading(:prime(try parse_number(number)))
     ["composite", number] => :heading(:composite(try parse_number(number)))
     ["divisor", divisor] => :evidence(:divisor(try parse_number(divisor)))
     ["fermat-witness", base] => :evidence(:fermat(try parse_number(base)))
-    [keyword, number, "witness", witness, "rest", rest, "factors", _, ..] => {
+    [keyword, number, "witness", witness, "rest", rest, "factors"] => {
       var factors = List<Factor>()
-      for word in words[7..] { factors.push(try parse_factor(word)) }
+      for word in take words { factors.push(try parse_factor(word)) }
+      if factors.is_empty() { return none }
       :step(Step {
         side: try Side.all.first_where(side => side.keyword == keyword),
         number: try parse_number(number),
@@ -107,13 +111,53 @@ fn parse_words(words: [Str]) -> Line? {
   }
 }
 
-fn parse_line(line: Str) -> Line { parse_words(line.words().list()) else :unreadable }
+fn parse_line(line: Str) -> Line { parse_words(line.words()) else :unreadable }
 
 // Returns one item for each line, so that a fault above an unreadable line can be reported first.
+// The checker's claims are about this list, but the checker itself uses a Reader.
 pub fn parse(text: Str) -> List<Line> {
   claim result.size == text.lines().size
+  claim terminates
+  claim never panics except ["deep recursion"]
 
   text.lines().map(line => parse_line(line))
+}
+
+// Gives the lines that `parse` lists, but one at a time, since the list can take 100 times as much
+// memory as the text.
+pub type Reader {
+  text: Str,
+  rest: Str,
+  pub readonly line_number: Size = 0,  // of the last line that was read
+}
+  claim @line_number <= @text.line_list().size
+    and @rest.line_list() == @text.line_list()[@line_number..]
+
+// All of the lines, including those that have been read.
+pub spec fn Reader.lines(self) -> List<Line> { @text.line_list().map(line => line_of(line)) }
+
+// A proof's bytes can be any at all, but those of a real line always pass this test.
+spec fn line_of(bytes: [u8]) -> Line {
+  if bytes.size <= Size.max_items() and is_utf8(bytes) { parse_line(bytes) } else { :unreadable }
+}
+
+pub fn Reader.new(text: Str) -> Reader {
+  claim result.lines() == parse(text) and result.line_number == 0
+
+  unmarked = text.trim_prefix("\u{feff}")
+  Reader { text: unmarked, rest: unmarked }
+}
+
+pub fn Reader.next(edit self) -> Line? {
+  claim @lines() == old @lines()
+  claim result == @lines().get(old @line_number)
+  claim @line_number == min(old @line_number + 1, @lines().size)
+
+  if @rest.is_empty() { return none }
+  (line, after) = @rest.cut('\n')
+  @rest = after else ""
+  @line_number += 1
+  parse_line(if after is none { line } else { line.trim_suffix("\r") })
 }
 
 pub fn without_small_steps(text: Str) -> Text {

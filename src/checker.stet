@@ -1,7 +1,7 @@
 // Checks a whole certificate. It uses nothing of the search that makes one.
 import big { Nat }
 import ./arithmetic { common_divisor, is_less, is_one, is_same, minus, one, power_mod }
-import ./certificate { Evidence, Line, Side, Verdict }
+import ./certificate { Evidence, Line, Reader, Side, Verdict }
 import ./number_theory { is_composite, is_prime }
 import ./pocklington
 
@@ -166,23 +166,30 @@ fn step_problem(line: Line, proven: Set<Nat>) -> Problem? {
   :flawed_step(step.side, try pocklington.find_flaw(step))
 }
 
-fn check_prime(number: Nat, lines: [Line]) {
-  proved require lines.size > 0 and lines[0] is :heading(_)
+fn check_prime(number: Nat, edit reader: Reader) {
+  proved require reader.line_number == 1 and reader.lines()[0] is :heading(_)
   claim if succeeds { is_prime(number.value()) }
-  claim succeeds == proves(lines, :prime(number))
-  claim if proves_in_full(lines, number) { succeeds }
-  claim if fails Fault(fault) { is_first_fault(lines, fault.line_number, :prime(number)) }
+  claim succeeds == proves(old reader.lines(), :prime(number))
+  claim if proves_in_full(old reader.lines(), number) { succeeds }
+  claim if fails Fault(fault) {
+    is_first_fault(old reader.lines(), fault.line_number, :prime(number))
+  }
 
   var proven = Set<Nat>()
-  for index in 1..lines.size {
+  while reader.next() is some(line) {
+    decreases reader.lines().size - reader.line_number
+    invariant reader.lines() == old reader.lines() and reader.line_number >= 1
+
     // Nothing gets into the set but a true prime, so a later step can rest on any of them.
     invariant every prime in proven { is_prime(prime.value()) }
-    invariant every prime: Nat { proven.has(prime) == has_step(prime, lines[..index]) }
-    invariant is_sound_up_to(lines, index, :prime(number))
+    invariant every prime: Nat {
+      proven.has(prime) == has_step(prime, reader.lines()[..reader.line_number])
+    }
 
-    line = lines[index]
+    invariant is_sound_up_to(reader.lines(), reader.line_number, :prime(number))
+
     if step_problem(line, proven) is some(problem) {
-      fail Fault { line_number: index + 1, problem }
+      fail Fault { line_number: reader.line_number, problem }
     }
 
     if line is :step(step) { proven.add(step.number) }
@@ -224,19 +231,25 @@ fn shows_composite(evidence: Evidence, number: Nat) -> Bool {
   }
 }
 
-fn check_composite(number: Nat, lines: [Line]) {
-  proved require lines.size > 0 and lines[0] is :heading(_)
+fn check_composite(number: Nat, edit reader: Reader) {
+  proved require reader.line_number == 1 and reader.lines()[0] is :heading(_)
   claim if succeeds { is_composite(number.value()) }
-  claim succeeds == proves(lines, :composite(number))
-  claim if fails Fault(fault) { is_first_fault(lines, fault.line_number, :composite(number)) }
+  claim succeeds == proves(old reader.lines(), :composite(number))
+  claim if fails Fault(fault) {
+    is_first_fault(old reader.lines(), fault.line_number, :composite(number))
+  }
 
   var has_evidence = false
-  for index in 1..lines.size {
-    invariant has_evidence == any line in lines[..index] { line is :evidence(_) }
+  while reader.next() is some(line) {
+    decreases reader.lines().size - reader.line_number
+    invariant reader.lines() == old reader.lines() and reader.line_number >= 1
+    invariant is_sound_up_to(reader.lines(), reader.line_number, :composite(number))
+    invariant has_evidence
+      == any above in reader.lines()[..reader.line_number] { above is :evidence(_) }
 
-    if lines[index] is :blank { continue }
-    line_number = index + 1
-    :evidence(evidence) = lines[index] else fail Fault { line_number, problem: :not_evidence }
+    if line is :blank { continue }
+    line_number = reader.line_number
+    :evidence(evidence) = line else fail Fault { line_number, problem: :not_evidence }
     if not shows_composite(evidence, number) {
       fail Fault { line_number, problem: :false_evidence(evidence) }
     }
@@ -270,11 +283,11 @@ pub fn check(text: Str) -> Verdict {
   claim terminates
   claim never panics except [arithmetic.power_mod, "deep recursion"]
 
-  lines = certificate.parse(text)
-  [:heading(verdict), ..] = lines else fail Fault { line_number: 1, problem: :no_heading }
+  var reader = Reader.new(text)
+  some(:heading(verdict)) = reader.next() else fail Fault { line_number: 1, problem: :no_heading }
   match verdict {
-    :prime(number) => check_prime(number, lines)
-    :composite(number) => check_composite(number, lines)
+    :prime(number) => check_prime(number, edit reader)
+    :composite(number) => check_composite(number, edit reader)
   }
 
   verdict
