@@ -17,6 +17,7 @@ fn outcome(text: Str) -> Text {
 expect outcome(million) == "prime 1000003"
 expect outcome(million + "\n\n") == "prime 1000003"
 expect outcome("prime 2") == "prime 2"
+expect outcome("prime 5") == "prime 5"
 expect outcome("composite 561\ndivisor 33") == "composite 561"
 expect outcome("composite 341\nfermat-witness 3") == "composite 341"
 
@@ -165,6 +166,19 @@ test "the other rules for steps apply to a plus-step" {
   expect check("composite 15\n{seven}") fails Fault { line_number: 2, problem: :not_evidence }
   expect check("prime 7\n{seven}^1") fails Fault { line_number: 2, problem: :not_a_step }
   expect check("prime 7\n{seven}\n{seven} 2") fails Fault { line_number: 3, .. }
+}
+
+const step_advice = "expected `step N witness A rest R factors Q Q^E ...`"
+const plus_step_advice = "expected `plus-step N witness A rest R factors Q Q^E ...`"
+
+test "a mistyped plus-step is told to look like one, but only under `prime N`" {
+  expect outcome("prime 47\n\n\n  plus-step 47 witness x rest 3 factors 2^4\n")
+    == "faulty at line 4: {plus_step_advice}"
+  expect outcome("prime 47\nplus-steps 47 witness 3 rest 3 factors 2^4\nplus-step 47\n")
+    == "faulty at line 2: {step_advice}"
+  expect outcome("composite 561\ndivisor 3\nplus-step 47\n")
+    == "faulty at line 3: expected `divisor D` or `fermat-witness A`"
+  expect outcome("plus-step 47") == "faulty at line 1: expected `prime N` or `composite N`"
 }
 
 // Short certificates
