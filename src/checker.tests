@@ -181,6 +181,29 @@ test "a mistyped plus-step is told to look like one, but only under `prime N`" {
   expect outcome("plus-step 47") == "faulty at line 1: expected `prime N` or `composite N`"
 }
 
+test "however a sound step is mistyped after its first word, following the advice mends it" {
+  lines = mixed.lines()
+  at = each(1..lines.size)
+  words = lines[at].words().list()
+  var mistyped = copy words
+  match each("replace", "drop", "cut") {
+    "replace" => mistyped[each(1..words.size)] = "x"
+    "drop" => _ = mistyped.remove(each(1..words.size))
+    else => mistyped.truncate(each(1..words.size))
+  }
+
+  space = each(" ", "\t")
+  said = outcome(mixed.replace(lines[at], "{space}{mistyped.join(space)}\r"))
+  [reason, form, ""] = said.split('`').list() else panic("there's no advice")
+  expect reason == "faulty at line {at + 1}: expected "
+  mended = form
+    .replace("N", words[1])
+    .replace("A", words[3])
+    .replace("R", words[5])
+    .replace("Q Q^E ...", words[7])
+  expect outcome(mixed.replace(lines[at], mended)) == "prime 1613"
+}
+
 // Short certificates
 
 test "a number needs no step exactly when it's a prime below a million" {
