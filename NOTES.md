@@ -22,7 +22,7 @@ None.
 - If every line is sound but none settles the verdict, the fault is at line 1.
 - Only a prime below 1,000,000 can go without a step, since rule 2 comes first. `check` divides to find out, and reports 0, 1 or a composite as it does any other missing step.
 - A small prime's step is checked wherever it stands, but needn't come before the steps that use it.
-- An unreadable line under `prime N` is told to look like a `step`, even if it begins with `plus-step`.
+- An unreadable line under `prime N` is told to look like a `plus-step` if that's exactly its first word, and otherwise like a `step`.
 - A step's time in `check` grows with the cube of its number's length.
 - 0 and 1 are neither prime nor composite, so `prove` refuses them as bad input.
 - A number may have leading zeros and spaces around it, but no sign, and there's no limit on its length.

@@ -22,7 +22,12 @@ pub type Evidence =
 
 pub type Verdict = prime(Nat) | composite(Nat)
 
-pub type Line = heading(Verdict) | step(Step) | evidence(Evidence) | blank | unreadable
+pub type Line =
+  | heading(Verdict)
+  | step(Step)
+  | evidence(Evidence)
+  | blank
+  | unreadable(Side?)  // It holds the kind of step that its first word names, if any.
 
 // A prime below this needs no step.
 const small_limit = 1_000_000
@@ -78,6 +83,8 @@ pub fn for_composite(number: Nat, evidence: Evidence) -> Text {
 // Reads decimal digits, however many there are.
 pub fn parse_number(digits: Str) -> Nat? { Nat.parse_decimal(digits, system.no_limit) }
 
+fn parse_side(word: Str) -> Side? { Side.all.first_where(side => side.keyword == word) }
+
 fn parse_factor(word: Str) -> Factor? {
   (base, power) = word.cut('^')
   prime = try parse_number(base)
@@ -100,7 +107,7 @@ fn parse_words(take words: WordParts) -> Line? {
       for word in take words { factors.push(try parse_factor(word)) }
       if factors.is_empty() { return none }
       :step(Step {
-        side: try Side.all.first_where(side => side.keyword == keyword),
+        side: try parse_side(keyword),
         number: try parse_number(number),
         witness: try parse_number(witness),
         rest: try parse_number(rest),
@@ -111,7 +118,9 @@ fn parse_words(take words: WordParts) -> Line? {
   }
 }
 
-fn parse_line(line: Str) -> Line { parse_words(line.words()) else :unreadable }
+fn parse_line(line: Str) -> Line {
+  parse_words(line.words()) else :unreadable(parse_side(line.words().first() else ""))
+}
 
 // Returns one item for each line, so that a fault above an unreadable line can be reported first.
 // The checker's claims are about this list, but the checker itself uses a Reader.
@@ -138,7 +147,11 @@ pub spec fn Reader.lines(self) -> List<Line> { @text.line_list().map(line => lin
 
 // A proof's bytes can be any at all, but those of a real line always pass this test.
 spec fn line_of(bytes: [u8]) -> Line {
-  if bytes.size <= Size.max_items() and is_utf8(bytes) { parse_line(bytes) } else { :unreadable }
+  if bytes.size <= Size.max_items() and is_utf8(bytes) {
+    parse_line(bytes)
+  } else {
+    :unreadable(none)
+  }
 }
 
 pub fn Reader.new(text: Str) -> Reader {

@@ -32,7 +32,7 @@ test "anything else is unreadable" {
     "step 13 witness 2 rest 3 factors 2^2^1",
     "step 13 witness 2 rest 3 factors 2^99999999999999999999",
   )
-  expect parse(line) == [:unreadable]
+  expect parse(line) is [:unreadable(_)]
 }
 
 test "an exponent can be up to 2^63 - 1" {

@@ -7,7 +7,7 @@ import ./pocklington
 
 pub type Problem =
   | no_heading
-  | not_a_step
+  | not_a_step(Side)
   | unproven_factor(Nat)
   | flawed_step(Side, pocklington.Flaw)
   | no_step_for_heading
@@ -20,7 +20,7 @@ pub data Fault { line_number: Int, problem: Problem }
 fn Problem.message(self) -> Text {
   match self {
     :no_heading => "expected `prime N` or `composite N`"
-    :not_a_step => "expected `step N witness A rest R factors Q Q^E ...`"
+    :not_a_step(side) => "expected `{side.keyword} N witness A rest R factors Q Q^E ...`"
     :unproven_factor(factor) => "no earlier step proves the factor {factor} prime"
     :flawed_step(_, :below_two) => "N has to be above 1"
     :flawed_step(:minus, :wrong_product) => "the rest times the factors isn't N - 1"
@@ -75,7 +75,7 @@ spec fn is_sound(line: Line, above: [Line], verdict: Verdict) -> Bool {
       and every factor in step.factors { is_covered(factor.prime, above) }
     :evidence(evidence) =>
       verdict is :composite(number) and is_true_evidence(evidence, number.value())
-    :heading(_) | :unreadable => false
+    :heading(_) | :unreadable(_) => false
   }
 }
 
@@ -158,7 +158,8 @@ fn step_problem(line: Line, proven: Set<Nat>) -> Problem? {
   }
 
   if line is :blank { return none }
-  :step(step) = line else return :not_a_step
+  if line is :unreadable(some(side)) { return :not_a_step(side) }
+  :step(step) = line else return :not_a_step(:minus)
   for factor in step.factors {
     if not is_known_prime(factor.prime, proven) { return :unproven_factor(factor.prime) }
   }

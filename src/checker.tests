@@ -41,7 +41,11 @@ test "each fault is reported at its line" {
 
 test "the verdict has to be on the first line, and later blank lines count in line numbers" {
   expect check("\n" + million) fails Fault { line_number: 1, problem: :no_heading }
-  expect check("prime 3\n\n \r\ndivisor 3") fails Fault { line_number: 4, problem: :not_a_step }
+  expect check("prime 3\n\n \r\ndivisor 3") fails Fault {
+    line_number: 4,
+    problem: :not_a_step(:minus),
+  }
+
   expect check("composite 9\n\n \r\nrubbish") fails Fault { line_number: 4, problem: :not_evidence }
 }
 
@@ -164,7 +168,7 @@ test "the other rules for steps apply to a plus-step" {
   }
 
   expect check("composite 15\n{seven}") fails Fault { line_number: 2, problem: :not_evidence }
-  expect check("prime 7\n{seven}^1") fails Fault { line_number: 2, problem: :not_a_step }
+  expect check("prime 7\n{seven}^1") fails Fault { line_number: 2, problem: :not_a_step(:plus) }
   expect check("prime 7\n{seven}\n{seven} 2") fails Fault { line_number: 3, .. }
 }
 
