@@ -1,7 +1,7 @@
 # Notes
 
 ## Open questions about the spec
-None.
+- Should `check` refuse a step that lists millions of factors? It holds them all, so one line of 20 MB can take 640 MB. A limit on their count would change some answers, so there's none.
 
 ## Rules that must always hold
 1. A number is called prime only with a certificate that passes the checker.
@@ -15,6 +15,8 @@ None.
 9. `--short` never changes the verdict or the exit code, or which prime a seed gives.
 10. Without `--short`, a certificate has a step for every prime that it rests on, apart from 2.
 11. A sound certificate that has all of those steps is accepted, as it was before they could be left out.
+12. Whatever `prove` has once proved, it still proves at the same effort, with the same hints and options.
+13. A run prints the same on any machine, apart from `generate` with no seed.
 
 ## Other rules that a user would notice
 - A certificate's verdict has to be on its first line. After that, blank lines are skipped, but count in line numbers.
@@ -29,7 +31,7 @@ None.
 - An exponent has to be from 1 to 2^63 - 1, and a requested length can be up to 2^32.
 - A byte-order mark is skipped at the start of a certificate, but not before the number that `prove` reads.
 - Verdicts, including "unproven" and "faulty", go to standard output. Only errors go to standard error.
-- Effort is counted in curves and not in time, so `prove`, and `generate` with a seed, print the same on any machine.
+- Effort and turns are counted in curves and lengths, and never in time.
 - `prove` first looks for a proof by trial division and hints that has no `plus-step`, and prints that even if N + 1 would give a shorter one.
 - Hints split a side before anything in it is screened, into pieces that share no divisor. So a repeated factor gets the curves once, and is listed without its power.
 - No composite runs ahead before trial division and the hints have been tried on both sides, at any depth.
