@@ -243,6 +243,8 @@ fn check_composite(number: Nat, edit reader: Reader) {
   var has_evidence = false
   while reader.next() is some(line) {
     decreases reader.lines().size - reader.line_number
+
+    // Reading moves on through the same lines that the claims are about.
     invariant reader.lines() == old reader.lines() and reader.line_number >= 1
     invariant is_sound_up_to(reader.lines(), reader.line_number, :composite(number))
     invariant has_evidence
