@@ -13,6 +13,8 @@ test "prove gives each verdict its own exit code" with scenarios {
     expect run_command("prove", input: " 013\r\n") == CommandResult { stdout: thirteen }
     expect run_command("prove 15")
       == CommandResult { exit_code: 1, stdout: "composite 15\ndivisor 3\n" }
+    expect run_command("prove", input: " 000561\n")
+      == CommandResult { exit_code: 1, stdout: "composite 561\ndivisor 3\n" }
     expect run_command("prove 20001442004147 --effort 0 --minus-only") == CommandResult {
       exit_code: 3,
       stdout: "unproven 20001442004147\neffort 0\nunfactored 10000721002073\n",
@@ -27,6 +29,26 @@ test "every composite in the way gets a line" with scenarios {
         exit_code: 3,
         stdout: "unproven 945018608585313099977459\neffort 0\n"
           + "unfactored 4295229443\nunfactored 10000721002073\n",
+      }
+  })
+}
+
+test "a composite that passed for a prime gets a line" with scenarios {
+  with_tool(() => {
+    expect run_command("prove 310851143677 --effort 0 --minus-only") == CommandResult {
+      exit_code: 3,
+      stdout: "unproven 310851143677\neffort 0\nunfactored 8634753991\n",
+    }
+  })
+}
+
+test "a repeated composite is listed once, without its power" with scenarios {
+  with_tool(() => {
+    number = "808391798717762222548848559891383185781753602019530118307"
+    expect run_command("prove {number} --effort 0 --minus-only --hint 18448995968014090249")
+      == CommandResult {
+        exit_code: 3,
+        stdout: "unproven {number}\neffort 0\nunfactored 4295229443\nunfactored 10000721002073\n",
       }
   })
 }
@@ -66,6 +88,26 @@ test "a hint can stand in for effort, and a false one does no harm" with scenari
   })
 }
 
+test "a hint for the number above gives a plus-step, even after a false hint" with scenarios {
+  with_tool(() => {
+    expected = """
+      prime 5952800463308374667
+      step 3 witness 2 rest 1 factors 2
+      step 5 witness 2 rest 1 factors 2^2
+      step 7 witness 3 rest 3 factors 2
+      step 11 witness 2 rest 2 factors 5
+      step 67 witness 2 rest 6 factors 11
+      step 269 witness 2 rest 4 factors 67
+      step 2153 witness 2 rest 8 factors 269
+      step 4023685723 witness 2 rest 44497 factors 2 3 7 2153
+      plus-step 5952800463308374667 witness 3 rest 1479439716 factors 4023685723
+
+      """
+    expect run_command("prove 5952800463308374667 --effort 0 --hint 77 --hint 123286643")
+      == CommandResult { stdout: expected }
+  })
+}
+
 test "prove refuses what isn't a number above 1" with scenarios {
   with_tool(() => {
     for number in ["0", "1"] {
@@ -91,6 +133,25 @@ test "generate prints a certificate that check accepts" with scenarios {
     expect run_command("check", input: new.stdout) == CommandResult { stdout: "{heading}\n" }
     expect run_command("generate --digits 25") != new
     expect run_command("generate --bits 70 --seed 1") == run_command("generate --bits 70 --seed 1")
+  })
+}
+
+test "a seed always gives the same certificate" with scenarios {
+  with_tool(() => {
+    expected = """
+      prime 217182010789136243737189723489
+      step 7 witness 3 rest 3 factors 2
+      step 29 witness 2 rest 4 factors 7
+      step 59 witness 2 rest 2 factors 29
+      step 709 witness 2 rest 12 factors 59
+      step 19853 witness 2 rest 28 factors 709
+      step 2263243 witness 2 rest 114 factors 19853
+      step 81476749 witness 2 rest 36 factors 2263243
+      step 1650426596164589 witness 2 rest 20256412 factors 81476749
+      step 217182010789136243737189723489 witness 2 rest 131591439021792 factors 1650426596164589
+
+      """
+    expect run_command("generate --digits 30 --seed 1") == CommandResult { stdout: expected }
   })
 }
 
@@ -175,6 +236,14 @@ test "check exits with 0 only for a prime" with scenarios {
       == CommandResult { exit_code: 4, stdout: "faulty at line 1: no step proves this number\n" }
     expect run_command("check x")
       == CommandResult { exit_code: 2, stderr: "pocklington: \"x\": no such file or folder\n" }
+  })
+}
+
+test "a file may have a byte-order mark, CR LF and no last newline" with scenarios {
+  with_tool(() => {
+    write_file("proof.txt", "\u{feff}composite 341\r\n\r\nfermat-witness 3\r\ndivisor 11")
+    expect run_command("check proof.txt")
+      == CommandResult { exit_code: 1, stdout: "composite 341\n" }
   })
 }
 
