@@ -11,7 +11,9 @@ pub fn is_same(a: Nat, b: Nat) -> Bool { a.compare(b) == 0 }
 
 pub fn is_one(a: Nat) -> Bool { is_same(a, one) }
 
-pub fn minus(a: Nat, b: Nat) -> Nat { a.checked_sub(b) else panic("the difference is negative") }
+pub fn difference(a: Nat, b: Nat) -> Nat {
+  a.checked_sub(b) else panic("the difference is negative")
+}
 
 pub fn quotient(a: Nat, b: Nat) -> Nat { a.div_rem(b)?.quotient else panic("division by zero") }
 

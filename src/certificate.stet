@@ -29,7 +29,7 @@ pub type Line =
   | blank
   | unreadable(Side?)  // It holds the kind of step that its first word names, if any.
 
-// A prime below this needs no step.
+// A number below this is called small. A small prime needs no step.
 const small_limit = 1_000_000
 
 // Returns the number as a word, if it's below that limit.

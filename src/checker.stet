@@ -1,6 +1,6 @@
 // Checks a whole certificate. It uses nothing of the search that makes one.
 import big { Nat }
-import ./arithmetic { common_divisor, is_less, is_one, is_same, minus, one, power_mod }
+import ./arithmetic { common_divisor, is_less, is_one, is_same, difference, one, power_mod }
 import ./certificate { Evidence, Line, Reader, Side, Verdict }
 import ./number_theory { is_composite, is_prime }
 import ./pocklington
@@ -228,7 +228,7 @@ fn shows_composite(evidence: Evidence, number: Nat) -> Bool {
       and is_same(common_divisor(number, divisor), divisor)
     :fermat(base) => not base.is_zero()
       and is_less(base, number)
-      and not is_one(power_mod(base, minus(number, one), number))
+      and not is_one(power_mod(base, difference(number, one), number))
   }
 }
 

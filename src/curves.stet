@@ -3,7 +3,7 @@
 // Modulo a prime p of the number, a curve's points form a group of about p items. If its order has
 // only small factors, a multiple of any point reaches infinity there, and p then divides its z.
 import big { Nat }
-import ./arithmetic { is_one, minus, one, quotient }
+import ./arithmetic { is_one, difference, one, quotient }
 import ./curve_plan { Plan }
 import ./rings { Ring }
 import ./small_primes
@@ -31,7 +31,7 @@ fn suyama<R: Ring>(ring: R, number: Nat, index: Int) -> Curve<R.Value>? {
   // a24 = (v - u)^3 (3 u + v) / (16 u^3 v), and start = (u / v)^3.
   minus_a24 = Nat.from_u64(u - v).mul(over_u).pow(3).mul(Nat.from_u64(3 * u + v)).mul(over_16v)
   Curve {
-    a24: ring.enter(minus_a24.mul(minus(number, one))),
+    a24: ring.enter(minus_a24.mul(difference(number, one))),
     start: ring.enter(Nat.from_u64(16 * u).mul(over_16v).pow(3)),
   }
 }

@@ -3,7 +3,7 @@
 import big { Nat, power }
 import parallel
 import random { Rng }
-import ./arithmetic { is_less, minus, one, quotient, remainder, two }
+import ./arithmetic { is_less, difference, one, quotient, remainder, two }
 import ./batches
 import ./checker
 import ./number_theory { is_prime }
@@ -35,7 +35,7 @@ fn span_of(length: Length) -> Span {
 
 // The spare limb makes the remainder's bias too small to see.
 fn Span.draw(self, edit rng: Rng) -> Nat {
-  width = minus(@high, @low)
+  width = difference(@high, @low)
   @low.add(remainder(Nat.from_bytes(rng.bytes(8 * (width.limbs.size + 1))), width))
 }
 
@@ -83,8 +83,8 @@ fn search(span: Span, stride: Nat, edit rng: Rng) -> Nat {
 
 // Returns a probable prime in the span, and adds the primes that it's built on to `chain`.
 fn build(span: Span, edit rng: Rng, edit chain: List<Nat>) -> Nat {
-  largest = minus(span.high, one)
-  if screening.is_small(largest) {
+  largest = difference(span.high, one)
+  if screening.is_settled_by_trial(largest) {
     loop {
       candidate = span.draw(edit rng)
       if is_less(one, candidate) and screening.find_evidence(candidate) is none { return candidate }

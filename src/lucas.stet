@@ -3,7 +3,7 @@
 part proofs/lucas
 
 import big { Nat, is_congruent, power }
-import ./arithmetic { minus, remainder, two }
+import ./arithmetic { difference, remainder, two }
 import ./number_theory { choose, gcd, is_prime }
 
 // V(k), for the sequence that begins 2, a.
@@ -28,7 +28,7 @@ fn product_less(a: Nat, b: Nat, c: Nat, modulus: Nat) -> Nat {
   proved require c.value() < modulus.value()
   claim result.value() == (a.value() * b.value() - c.value()).floor_mod(modulus.value())
 
-  remainder(a.mul(b).add(minus(modulus, c)), modulus)
+  remainder(a.mul(b).add(difference(modulus, c)), modulus)
 }
 
 // Returns V(index) modulo `modulus`, with two multiplications for each bit of the index. It keeps

@@ -19,6 +19,6 @@ test "terms compose as powers do" (a: Nat, j: Nat, k: Nat, above_two: Nat) {
 
 test "it gives the Lucas-Lehmer test's answers" {
   exponent = each(61, 67, 127, 257, 521)
-  last = term_mod(small(4), one.shl(exponent - 2), minus(one.shl(exponent), one))
+  last = term_mod(small(4), one.shl(exponent - 2), difference(one.shl(exponent), one))
   expect last.is_zero() == [61, 127, 521].has(exponent)
 }

@@ -11,7 +11,7 @@ part proofs/pocklington
 
 import big { Nat, power }
 import ./arithmetic {
-  common_divisor, is_less, is_one, is_same, minus, one, power_mod, remainder, two,
+  common_divisor, is_less, is_one, is_same, difference, one, power_mod, remainder, two,
 }
 import ./certificate { Factor, Side, Step }
 import ./lucas
@@ -114,7 +114,7 @@ pub fn neighbor(side: Side, number: Nat) -> Nat {
   claim result.value() == beside(side, number.value())
 
   match side {
-    :minus => minus(number, one)
+    :minus => difference(number, one)
     :plus => number.add(one)
   }
 }
@@ -142,7 +142,7 @@ fn zeroth_power(side: Side) -> Nat {
 pub fn is_enough(side: Side, factored: Nat, number: Nat) -> Bool {
   least = match side {
     :minus => factored.add(one)
-    :plus => minus(factored, one)
+    :plus => difference(factored, one)
   }
 
   is_less(number, least.mul(least))
@@ -212,7 +212,7 @@ fn first_unsettled(
     prove primes_of(factors) == factors[0].prime.value()
 
     // Adding `number` keeps it from going below 0.
-    less_unit = raised.add(minus(number, zeroth_power(side)))
+    less_unit = raised.add(difference(number, zeroth_power(side)))
     return if is_one(common_divisor(less_unit, number)) { none } else { factors[0].prime }
   }
 

@@ -48,7 +48,7 @@ fn choose_factors(side: Side, take factors: List<Factor>, number: Nat) -> List<F
 // Small witnesses keep a certificate short, so they come first. But for some primes, such as
 // k! + 1, no small number is a witness.
 fn candidate_witness(number: Nat, index: Int) -> Nat {
-  if index < small_witnesses or screening.is_small(number) {
+  if index < small_witnesses or screening.is_settled_by_trial(number) {
     Nat.from_u64(small_primes.for_trial[index])
   } else {
     screening.scattered_base(number, index)
@@ -264,7 +264,8 @@ fn look_for_proof(number: Nat, most_effort: Effort, hints: [Nat], sides: Sides) 
   }
 
   claim if succeeds and result is :unproven(_) {
-    screening.is_small(number) or screening.passes_rounds(number, 0, screening.thorough_rounds)
+    screening.is_settled_by_trial(number)
+      or screening.passes_rounds(number, 0, screening.thorough_rounds)
   }
 
   if screening.find_evidence(number) is some(evidence) { fail evidence }
@@ -352,7 +353,7 @@ pub fn decide(number: Nat, effort: Effort, hints: [Nat] = [], sides: Sides = :bo
 
   // The count is written out, so that the claim doesn't follow a change to the search's.
   claim if result is :unproven(_) {
-    screening.is_small(number) or screening.passes_rounds(number, 0, 24)
+    screening.is_settled_by_trial(number) or screening.passes_rounds(number, 0, 24)
   }
 
   outcome = look_for_proof(number, effort, hints, sides) catch evidence {

@@ -1,5 +1,5 @@
 import tasks
-import ./arithmetic { minus }
+import ./arithmetic { difference }
 import ./helpers { is_prime_by_division, nat, small }
 
 fn Outcome.unfactored(self) -> List<Nat> {
@@ -39,7 +39,7 @@ test "the default effort is what README.md gives, on both sides of each boundary
     (1_000_000, 1),
   )
   expect default_effort(one.shl(bits - 1)) == effort
-  expect default_effort(minus(one.shl(bits), one)) == effort
+  expect default_effort(difference(one.shl(bits), one)) == effort
 }
 
 test "a certificate leaves out the factors that it doesn't need" {
@@ -110,7 +110,7 @@ fn prime_above(factor: Nat) -> Nat {
 
 // The same, but 1 below it.
 fn prime_below(factor: Nat) -> Nat {
-  var number = minus(factor.shl(1), one)
+  var number = difference(factor.shl(1), one)
   while screening.find_evidence(number) is not none { number = number.add(factor.shl(1)) }
   number
 }
@@ -133,7 +133,7 @@ test "a composite that passes the screening is never called unproven" {
 
 // The p of another impostor. The number below that one resists the first four levels at least.
 const long_p = nat("100000000000000000000000000000000000000000011782959")
-const long_impostor = long_p.mul(minus(long_p.shl(1), one))
+const long_impostor = long_p.mul(difference(long_p.shl(1), one))
 
 // Allows the highest effort, but only the time for its first few sweeps of each side.
 fn decide_promptly(number: Nat, hints: [Nat] = [], sides: Sides = :both) -> Outcome {
@@ -149,11 +149,11 @@ test "a composite that passes the screening is exposed before the long levels" {
 test "wherever a composite passes for a prime, it doesn't hold up an easy proof" {
   impostor_at = each(0..=impostors.size)
   p = impostors.get(impostor_at).map(primes => small(primes.0)) else long_p
-  var divisor = p.mul(minus(p.shl(1), one))
+  var divisor = p.mul(difference(p.shl(1), one))
   for _ in 0..each(0, 1, 2) { divisor = prime_above(divisor) }
 
   // The twos make up for `beside`, which would soak up any effort, but not for the divisor too.
-  beside = minus(one.shl(107), one).mul(minus(one.shl(127), one))
+  beside = difference(one.shl(107), one).mul(difference(one.shl(127), one))
   number = prime_above(divisor.mul(beside).shl(beside.bit_length()))
 
   // A hint splits an impostor before it's screened. Without one, it has to be exposed first, and
@@ -232,7 +232,7 @@ test "a prime is proved just when enough of it is in reach, and otherwise what's
   }
 
   number = prime_above(multiple)
-  least_divisor = quotient(minus(number, one), out_of_reach).add(one)
+  least_divisor = quotient(difference(number, one), out_of_reach).add(one)
   hints = blocks.map(block => block.divisor()) + hinted.map(block => small(block.p))
   outcome = decide_minus(number, if has_curves { 1 } else { 0 }, hints)
   if is_less(number, least_divisor.mul(least_divisor)) {
@@ -248,7 +248,7 @@ test "a prime is proved just when enough of it is in reach, and otherwise what's
 
 // Both sides
 
-fn mersenne(exponent: Int) -> Nat { minus(one.shl(exponent), one) }
+fn mersenne(exponent: Int) -> Nat { difference(one.shl(exponent), one) }
 
 // Trial division leaves one composite below this prime, and one above it.
 const hemmed_in = small(5_952_800_463_308_374_667)
@@ -273,7 +273,7 @@ test "nor does the easy side of a factor that's only found at a high level" {
 
 test "a short prime gets its levels sooner, but none above the effort" {
   // Both sides of `short` resist level 2.
-  short = minus(one.shl(255), small(19))
+  short = difference(one.shl(255), small(19))
   var search = Search {
     bits: 9 * 255,
     most_effort: each(2, 3),
@@ -331,10 +331,10 @@ fn factor_fully(whole: Nat, effort: Effort, hints: [Nat]) -> Factoring {
 // A slow model of the search on both sides, which spends all the effort at once and remembers
 // nothing.
 fn is_in_reach(prime: Nat, effort: Effort, hints: [Nat]) -> Bool {
-  if screening.is_small(prime) { return true }
-  from_below = proven_part(minus(prime, one), effort, hints).add(one)
+  if screening.is_settled_by_trial(prime) { return true }
+  from_below = proven_part(difference(prime, one), effort, hints).add(one)
   if is_less(prime, from_below.pow(2)) { return true }
-  from_above = minus(proven_part(prime.add(one), effort, hints), one)
+  from_above = difference(proven_part(prime.add(one), effort, hints), one)
   is_less(prime, from_above.pow(2))
 }
 
@@ -372,7 +372,7 @@ test "the second side never costs a proof, and a prime is unproven only if neith
   expect decide_minus(number, effort, hints) is :unproven(_)
   unfactored = outcome.unfactored()
   expect Set.of(unfactored).size == unfactored.size
-  below = factor_fully(minus(number, one), effort, hints).composites
+  below = factor_fully(difference(number, one), effort, hints).composites
   above = factor_fully(number.add(one), effort, hints).composites
   expect below.all(part => unfactored[..below.size].has(part.number))
   expect above.all(part => unfactored.has(part.number))

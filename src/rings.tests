@@ -1,4 +1,4 @@
-import ./arithmetic { minus, one }
+import ./arithmetic { difference, one }
 
 // Limbs that make carries run a long way.
 type Limb = zero | low | high | full | other(u64)
@@ -22,7 +22,7 @@ fn compare<R: Ring>(ring: R, modulus: Nat, first: Nat, second: Nat, operations: 
   for operation in operations {
     (plain, fast) = match operation {
       :add => (a.add(b), ring.add(x, y))
-      :sub => (minus(a.add(modulus), b), ring.sub(x, y))
+      :sub => (difference(a.add(modulus), b), ring.sub(x, y))
       :mul => (a.mul(b), ring.mul(x, y))
       :square => (a.mul(a), ring.square(x))
     }
@@ -37,7 +37,7 @@ fn compare<R: Ring>(ring: R, modulus: Nat, first: Nat, second: Nat, operations: 
 fn compare_at_size<n>(pattern: [Limb], first: Nat, second: Nat, operations: [Operation]) {
   // The first is the largest modulus that fits.
   for modulus in [
-    minus(one.shl(64 * n - 2), one),
+    difference(one.shl(64 * n - 2), one),
     number_of(pattern).low_bits(64 * n - 3).shl(1).add(one),
   ] {
     compare(narrow<n>(modulus), modulus, first, second, operations)

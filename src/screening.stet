@@ -1,7 +1,7 @@
 // Looks for evidence that a number is composite. Finding none proves nothing.
 import big { Nat, power }
 import random
-import ./arithmetic { is_one, is_same, minus, one, power_mod, remainder }
+import ./arithmetic { is_one, is_same, difference, one, power_mod, remainder }
 import ./batches
 import ./certificate { Evidence }
 import ./number_theory { is_composite, is_prime }
@@ -14,14 +14,14 @@ pub const quick_rounds = 4
 // How many rounds a number and its factors pass, in all, before it's called unproven.
 pub const thorough_rounds = 24
 
-// Returns true if trial division alone settles the number.
-pub fn is_small(number: Nat) -> Bool {
+// Returns true if trial division alone tells whether the number is prime.
+pub fn is_settled_by_trial(number: Nat) -> Bool {
   claim result == (number.value() < 1 << 32)
 
   number.to_u64() is some(word) and word < u64(small_primes.trial_limit * small_primes.trial_limit)
 }
 
-fn small_divisor(number: Nat) -> Nat? {
+fn trial_divisor(number: Nat) -> Nat? {
   word = number.to_u64()
   for prime in small_primes.for_trial {
     if word is some(whole) and u64(prime) * u64(prime) > whole { break }
@@ -66,7 +66,7 @@ pub fn strong_test(number: Nat, base: Nat) -> Evidence? {
   // A prime always passes.
   claim if is_prime(number.value()) and 0 < base.value() < number.value() { result is none }
 
-  minus_one = minus(number, one)
+  minus_one = difference(number, one)
   (odd, twos) = take_out_twos(minus_one)
   var root = power_mod(base, odd, number)
   if is_one(root) { return none }
@@ -86,7 +86,7 @@ pub fn strong_test(number: Nat, base: Nat) -> Evidence? {
     // The root is neither 1 nor -1, so modulo a prime its square isn't 1.
     proof number_theory.square_roots_of_one(root.value(), number.value())
     prove square.value() == root.value() * root.value() % number.value()
-    if is_one(square) { return :divisor(minus(root, one).gcd(number)) }
+    if is_one(square) { return :divisor(difference(root, one).gcd(number)) }
     root = square
   }
 
@@ -103,10 +103,13 @@ pub spec fn passes_rounds(number: Nat, from: Int, to: Int) -> Bool {
 
 // Runs the strong test with the bases of the rounds `from..to`.
 pub fn test_rounds(number: Nat, from: Int, to: Int) -> Evidence? {
-  claim if result is none { is_small(number) or passes_rounds(number, from, to) }
+  claim if result is none {
+    is_settled_by_trial(number) or passes_rounds(number, from, to)
+  }
+
   claim if result is not none { is_composite(number.value()) }
 
-  if is_small(number) { return none }
+  if is_settled_by_trial(number) { return none }
   found = try batches.first_find(from, to, quick_rounds, round => {
     strong_test(number, scattered_base(number, round))
   })
@@ -115,7 +118,7 @@ pub fn test_rounds(number: Nat, from: Int, to: Int) -> Evidence? {
 }
 
 pub fn find_evidence(number: Nat) -> Evidence? {
-  if small_divisor(number) is some(divisor) { return :divisor(divisor) }
+  if trial_divisor(number) is some(divisor) { return :divisor(divisor) }
   test_rounds(number, 0, quick_rounds)
 }
 
