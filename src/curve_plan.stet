@@ -58,7 +58,6 @@ pub fn HeadStart.effort_for(self, number: Nat, effort: Effort) -> Effort {
 pub data Plan {
   level: Level,
   multiplier: Nat,  // the product of the prime powers up to the bound
-  stride: Int,
   offsets: List<Int>,
   // Item g lists the positions in `offsets` that give a prime with g + 1 strides.
   pairs: List<List<u16>>,
@@ -106,7 +105,7 @@ pub fn Plan.new(level: Level) -> Plan {
   }
 
   powers = primes[..first_stage].map(prime => highest_power(prime, level.bound))
-  Plan { level, multiplier: product(powers), stride, offsets, pairs }
+  Plan { level, multiplier: product(powers), offsets, pairs }
 }
 
 // The plans of the levels, each made when it's first needed.

@@ -16,8 +16,8 @@ test "the second stage reaches every prime up to its bound" {
   var reached = Set<Int>()
   for index, positions in plan.pairs {
     for position in positions {
-      reached.add((index + 1) * plan.stride - plan.offsets[position])
-      reached.add((index + 1) * plan.stride + plan.offsets[position])
+      reached.add((index + 1) * plan.level.stride - plan.offsets[position])
+      reached.add((index + 1) * plan.level.stride + plan.offsets[position])
     }
   }
 
