@@ -116,7 +116,7 @@ fn baby_and_giant_steps<R: Ring>(
   var steps = List<Point<R.Value>>()
   twice = fold(ring, double(ring, fold(ring, point), a24))
   var previous = point, current = point
-  for odd in 1..plan.level.stride / 2 by 2 {
+  for odd in 1..plan.settings.stride / 2 by 2 {
     if plan.offsets.get(steps.size) == odd { steps.push(current) }
     (previous, current) = (current, add(ring, current, twice, previous))
   }

@@ -29,7 +29,7 @@ fn after_first_stage(order: Int, plan: Plan) -> Int {
 
 test "a curve finds a prime whenever its order there has small enough factors" {
   prime = 70_001
-  plan = Plan.new(curve_plan.levels[0])
+  plan = Plan.new(1)
   number = small(prime).mul(difference(one.shl(61), one))
   var first_stage_finds = 0, second_stage_finds = 0
   for index in 0..12 {
@@ -54,7 +54,7 @@ test "every size of ring finds the same prime with the same curve" {
   // Of the first six curves, only number 3 has an order here that's smooth enough. That's
   // 2^2 * 3 * 5^2 * 13 * 17 * 15083.
   prime = small(1_000_000_007)
-  plan = Plan.new(curve_plan.levels[0])
+  plan = Plan.new(1)
 
   // The other factor is prime, and the product takes 1 to 9 limbs.
   for limbs, above in [11, 9, 299, 189, 35, 143, 323, 221, 989] {
@@ -71,7 +71,7 @@ test "every size of ring finds the same prime with the same curve" {
 // Their parameters are worked out in 32 bits, and no other test gets this far.
 test "the last curves of the highest effort still find a prime" {
   prime = small(70_001)
-  plan = Plan.new(curve_plan.levels[0])
+  plan = Plan.new(1)
   end = curve_plan.curves_up_to(7)
   for index in end - 4..end {
     expect find_divisor(prime.mul(difference(one.shl(127), one)), index, plan) == prime
@@ -83,19 +83,19 @@ test "each level's first curve reaches the far end of its second stage" {
 
   // The curve's order modulo the prime is 12 times `last`, a prime just below the second bound.
   (level, prime, last) = each(
-    (0, 239_933, 19_973),
-    (1, 2_399_461, 199_999),
-    (2, 13_199_629, 1_099_741),
-    (3, 59_999_981, 4_999_121),
-    (4, 299_998_157, 24_997_639),
-    (5, 1_199_997_793, 99_995_569),
-    (6, 3_599_994_941, 299_993_627),
+    (1, 239_933, 19_973),
+    (2, 2_399_461, 199_999),
+    (3, 13_199_629, 1_099_741),
+    (4, 59_999_981, 4_999_121),
+    (5, 299_998_157, 24_997_639),
+    (6, 1_199_997_793, 99_995_569),
+    (7, 3_599_994_941, 299_993_627),
   )
-  index = curve_plan.curves_up_to(level)
+  index = curve_plan.curves_up_to(level - 1)
   ring = rings.narrow<1>(small(prime))
   curve = suyama(ring, small(prime), index) else panic("the curve exists")
   expect ring.scaled(first_stage(ring, curve, small(12 * last)).z).gcd(small(prime)) == small(prime)
 
   number = small(prime).mul(difference(one.shl(127), one))
-  expect find_divisor(number, index, Plan.new(curve_plan.levels[level])) == small(prime)
+  expect find_divisor(number, index, Plan.new(level)) == small(prime)
 }

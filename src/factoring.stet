@@ -3,7 +3,7 @@ import big { Nat }
 import ./arithmetic { is_less, is_one, one, quotient, remainder }
 import ./batches
 import ./certificate { Factor }
-import ./curve_plan { Effort, HeadStart, Plan, Plans }
+import ./curve_plan { CurveLevel, HeadStart, Level, Plan, Plans }
 import ./curves
 import ./number_theory { is_composite }
 import ./roots
@@ -14,18 +14,15 @@ const curves_at_a_time = 16
 
 pub data Part { number: Nat, curves_tried: Size = 0 }
 
-// Says that the part is composite, and has had all the curves that the effort allows.
-pub spec fn Part.has_resisted(self, effort: Effort) -> Bool {
-  is_composite(@number.value()) and @curves_tried >= curve_plan.curves_up_to(effort)
+// Says that the part is composite, and has had all the curves up to the end of this level.
+pub spec fn Part.has_resisted(self, level: Level) -> Bool {
+  is_composite(@number.value()) and @curves_tried >= curve_plan.curves_up_to(level)
 }
 
-// Runs the curves below `end` that the part hasn't had yet, until one finds a divisor.
-fn Part.run_curves(edit self, end: Size, plan: Plan) -> Nat? {
+// Runs the level's curves that the part hasn't had yet, until one finds a divisor.
+fn Part.run_curves(edit self, level: CurveLevel, plan: Plan) -> Nat? {
   // Each level's curves are run with that level's bounds.
-  proved require any level in 0..curve_plan.levels.size {
-    plan.level == curve_plan.levels[level] and end == curve_plan.curves_up_to(level + 1)
-  }
-
+  proved require plan.settings == curve_plan.settings_for(level)
   claim @number == old @number
 
   // A curve is only counted once it has run to its end and found nothing.
@@ -33,9 +30,10 @@ fn Part.run_curves(edit self, end: Size, plan: Plan) -> Nat? {
     curves.find_divisor(@number, index, plan) is none
   }
 
-  claim if result is none { @curves_tried == end }
+  claim if result is none { @curves_tried == curve_plan.curves_up_to(level) }
 
   number = @number
+  end = curve_plan.curves_up_to(level)
   found = batches.first_find(@curves_tried, end, curves_at_a_time, index => {
     curves.find_divisor(number, index, plan)
   })
@@ -59,9 +57,9 @@ pub type Factoring {
 }
   claim every part in @composites { is_composite(part.number.value()) }
 
-// Says that the effort has run out on all that's left to factor.
-pub spec fn Factoring.has_resisted(self, effort: Effort) -> Bool {
-  every part in @composites { part.has_resisted(effort) }
+// Says that all that's left to factor has had this level.
+pub spec fn Factoring.has_resisted(self, level: Level) -> Bool {
+  every part in @composites { part.has_resisted(level) }
 }
 
 // Divides by `divisor` as often as it goes, and returns how often that was.
@@ -171,7 +169,7 @@ pub fn Factoring.expose_one(edit self) -> Bool {
 // Runs curves until a composite splits. Returns false once the effort is used up on them all.
 pub fn Factoring.split_one(
   edit self,
-  effort: Effort,
+  effort: Level,
   edit plans: Plans,
   head_start: HeadStart = curve_plan.no_head_start,
 ) -> Bool {
@@ -179,15 +177,15 @@ pub fn Factoring.split_one(
     every part in @composites { part.has_resisted(effort) }
   }
 
-  for level in 0..max(effort, head_start.most_effort) {
-    invariant every part in @composites { part.has_resisted(min(level, effort)) }
+  for level in 1..=max(effort, head_start.most_effort) {
+    invariant every part in @composites { part.has_resisted(min(level - 1, effort)) }
 
-    end = curve_plan.curves_up_to(level + 1)
+    end = curve_plan.curves_up_to(level)
     for at in 0..@composites.size {
       if @composites[at].curves_tried >= end { continue }
-      if level >= head_start.effort_for(@composites[at].number, effort) { continue }
+      if level > head_start.effort_for(@composites[at].number, effort) { continue }
       plans.make_up_to(level)
-      if @composites[at].run_curves(end, plans.made[level]) is some(divisor) {
+      if @composites[at].run_curves(level, plans.for_level(level)) is some(divisor) {
         @split(at, divisor)
         return true
       }

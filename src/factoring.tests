@@ -13,7 +13,7 @@ expect Factoring.new(nat("13835058055282163706")).summary() == "2 3 230584300921
 expect Factoring.new(small(2 * 65_537 * 65_539)).summary() == "2 | 4295229443"
 expect Factoring.new(nat("2305843009213693951").pow(6)).summary() == "2305843009213693951^6 | "
 
-fn factored(whole: Nat, effort: Effort) -> Factoring {
+fn factored(whole: Nat, effort: Level) -> Factoring {
   var factoring = Factoring.new(whole), plans = Plans.new()
   while factoring.split_one(effort, edit plans) {}
   factoring.factors.sort_with((a, b) => is_less(a.prime, b.prime))
@@ -168,7 +168,7 @@ test "no piece of a split counts a curve that would split it" (draws: [u32; 4]) 
   while factoring.split_one(1, edit plans) {
     for part in factoring.composites {
       for index in 0..part.curves_tried {
-        expect curves.find_divisor(part.number, index, plans.made[0]) is none
+        expect curves.find_divisor(part.number, index, plans.for_level(1)) is none
       }
     }
   }

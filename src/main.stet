@@ -6,7 +6,7 @@ import system
 import ./arithmetic { is_less, one }
 import ./certificate { Verdict }
 import ./checker
-import ./curve_plan { Effort }
+import ./curve_plan { Level }
 import ./factoring { Part }
 import ./generator
 import ./prover
@@ -18,7 +18,7 @@ type Command =
   | check(file: cli.FileOrDash?)  // check a certificate, from a file or standard input
 
 data Prove {
-  effort: Effort?,    // how hard to factor; by default up to 4, and less for long numbers
+  effort: Level?,     // how hard to factor; by default up to 4, and less for long numbers
   hints: List<Text>,  // a known factor of the number plus or minus 1, or of any that's needed
   minus_only: Bool,   // factor only the number below each prime, so that there's no plus-step
   short: Bool,        // leave out the steps for primes below 1,000,000
@@ -60,7 +60,7 @@ fn read_number(text: Str, what: Str) -> Nat {
     else fail BadInput { message: "{what} has to be a whole number, in decimal digits" }
 }
 
-fn unproven_text(number: Nat, effort: Effort, unfactored: [Part]) -> Text {
+fn unproven_text(number: Nat, effort: Level, unfactored: [Part]) -> Text {
   var text = "unproven {number}\neffort {effort}\n"
   for part in unfactored { text.add("unfactored {part.number}\n") }
   text

@@ -4,7 +4,7 @@ import ./arithmetic { is_less, one, quotient, two }
 import ./batches
 import ./certificate { Evidence, Factor, Side, Step, Verdict }
 import ./checker
-import ./curve_plan { Effort, HeadStart, Plans }
+import ./curve_plan { Level, HeadStart, Plans }
 import ./factoring { Factoring, Part }
 import ./number_theory { is_composite, is_prime }
 import ./pocklington
@@ -81,7 +81,7 @@ fn find_step(side: Side, number: Nat, factors: List<Factor>) -> Step fails Evide
 pub type Attempt {
   below: Factoring,
   above: Factoring?,  // none if only the minus side was tried
-  failed_at: Effort,
+  failed_at: Level,
   pub readonly in_the_way: List<Part>,  // its own composites, and those that hold up its factors
 }
   claim every part in @in_the_way { part.has_resisted(@failed_at) }
@@ -107,9 +107,9 @@ spec fn Attempt.has_run_out_on(self, number: Nat) -> Bool {
 
 type Search {
   bits: Int,  // the length of the number that was asked about
-  most_effort: Effort,
+  most_effort: Level,
   hints: List<Nat>,
-  thorough_from: Effort,  // the first level that ends with the thorough rounds
+  thorough_from: Level,  // the first level that ends with the thorough rounds
   sides: Sides,
   steps: Map<Nat, Step> = Map(),
   stuck: Map<Nat, Attempt> = Map(),
@@ -118,12 +118,12 @@ type Search {
   claim every number, attempt in @stuck { attempt.has_run_out_on(number) }
 
 // Returns true if trying again, with this effort and these sides, would do nothing new.
-fn Attempt.covers(self, effort: Effort, sides: Sides) -> Bool {
+fn Attempt.covers(self, effort: Level, sides: Sides) -> Bool {
   @failed_at >= effort and (sides is :minus_only or @above is not none)
 }
 
 // Tries to add steps for a number that passed the screening, and for the factors that it rests on.
-fn Search.try_proof(edit self, number: Nat, effort: Effort) -> Bool fails Evidence {
+fn Search.try_proof(edit self, number: Nat, effort: Level) -> Bool fails Evidence {
   claim if succeeds and not result {
     @stuck.get(number) is some(attempt) and attempt.covers(effort, @sides)
   }
@@ -164,7 +164,7 @@ fn Search.try_side(
   side: Side,
   number: Nat,
   edit factoring: Factoring,
-  effort: Effort,
+  effort: Level,
 ) -> Bool fails Evidence {
   claim factoring.whole == old factoring.whole
   claim if succeeds and not result { factoring.has_resisted(effort) }
@@ -189,7 +189,7 @@ fn Search.try_side(
   }
 }
 
-fn Search.first_unproven(edit self, factors: [Factor], effort: Effort) -> Nat? {
+fn Search.first_unproven(edit self, factors: [Factor], effort: Level) -> Nat? {
   // The largest is the likeliest to fail. One that turns out to be composite is passed over too,
   // and is only split if there's no way round it.
   for factor in reverse factors {
@@ -201,7 +201,7 @@ fn Search.first_unproven(edit self, factors: [Factor], effort: Effort) -> Nat? {
 
 // A factor that a high level has just found starts from the lowest, or else its minus side would
 // get every level before its plus side got any.
-fn Search.try_factor(edit self, prime: Nat, effort: Effort) -> Bool fails Evidence {
+fn Search.try_factor(edit self, prime: Nat, effort: Level) -> Bool fails Evidence {
   lowest = if @sides is :both { 0 } else { effort }
   for level in lowest..=effort {
     if @try_proof(prime, level) { return true }
@@ -211,7 +211,7 @@ fn Search.try_factor(edit self, prime: Nat, effort: Effort) -> Bool fails Eviden
 }
 
 // Lists each composite once, though several of the factors may be stuck on the same one.
-fn Search.obstacles(self, factoring: Factoring, effort: Effort) -> List<Part> {
+fn Search.obstacles(self, factoring: Factoring, effort: Level) -> List<Part> {
   proved require factoring.has_resisted(effort)
   claim lists(result, factoring.composites)
   claim every part in result { part.has_resisted(effort) }
@@ -220,7 +220,7 @@ fn Search.obstacles(self, factoring: Factoring, effort: Effort) -> List<Part> {
   add_new(edit parts, factoring.composites)
   for factor in factoring.factors {
     if @stuck.get(factor.prime) is some(attempt) and attempt.covers(effort, @sides) {
-      proof curve_plan.more_effort_has_more_curves(effort, attempt.failed_at)
+      proof curve_plan.higher_level_has_more_curves(effort, attempt.failed_at)
       add_new(edit parts, attempt.in_the_way)
     }
   }
@@ -257,7 +257,7 @@ fn Search.outcome_for_prime(self, number: Nat) -> Outcome {
 }
 
 // Fails with the evidence if the number is composite.
-fn look_for_proof(number: Nat, most_effort: Effort, hints: [Nat], sides: Sides) -> Outcome
+fn look_for_proof(number: Nat, most_effort: Level, hints: [Nat], sides: Sides) -> Outcome
     fails Evidence {
   claim if succeeds and result is :unproven(stuck) {
     stuck.has_run_out_on(number) and stuck.covers(most_effort, sides)
@@ -315,7 +315,7 @@ pub fn shorten(text: Str, number: Nat) -> Text {
 }
 
 // Longer numbers get less, so that giving up takes a minute or two up to a few thousand digits.
-pub fn default_effort(number: Nat) -> Effort {
+pub fn default_effort(number: Nat) -> Level {
   // However long the number is, it gets more than trial division.
   claim result >= 1
 
@@ -327,7 +327,7 @@ pub fn default_effort(number: Nat) -> Effort {
   }
 }
 
-pub fn decide(number: Nat, effort: Effort, hints: [Nat] = [], sides: Sides = :both) -> Outcome {
+pub fn decide(number: Nat, effort: Level, hints: [Nat] = [], sides: Sides = :both) -> Outcome {
   require is_less(one, number)
 
   // A verdict comes with a certificate for this very number, whose text the checker accepts.
@@ -364,7 +364,7 @@ pub fn decide(number: Nat, effort: Effort, hints: [Nat] = [], sides: Sides = :bo
     :prime(text) => confirm(text, :prime(number))
     :composite(text) => confirm(text, :composite(number))
     :unproven(attempt) => {
-      proof curve_plan.more_effort_has_more_curves(effort, attempt.failed_at)
+      proof curve_plan.higher_level_has_more_curves(effort, attempt.failed_at)
     }
   }
 

@@ -8,7 +8,7 @@ fn Outcome.unfactored(self) -> List<Nat> {
 }
 
 // The tests that use this choose what's below a prime, and leave what's above it to chance.
-fn decide_minus(number: Nat, effort: Effort, hints: [Nat] = []) -> Outcome {
+fn decide_minus(number: Nat, effort: Level, hints: [Nat] = []) -> Outcome {
   decide(number, effort, hints, :minus_only)
 }
 
@@ -322,7 +322,7 @@ test "effort and hints reach a composite through any mix of sides" {
   expect decide(number, 1) is :prime(_)
 }
 
-fn factor_fully(whole: Nat, effort: Effort, hints: [Nat]) -> Factoring {
+fn factor_fully(whole: Nat, effort: Level, hints: [Nat]) -> Factoring {
   var factoring = Factoring.new(whole, hints), plans = Plans.new()
   while factoring.split_one(effort, edit plans) or factoring.expose_one() {}
   factoring
@@ -330,7 +330,7 @@ fn factor_fully(whole: Nat, effort: Effort, hints: [Nat]) -> Factoring {
 
 // A slow model of the search on both sides, which spends all the effort at once and remembers
 // nothing.
-fn is_in_reach(prime: Nat, effort: Effort, hints: [Nat]) -> Bool {
+fn is_in_reach(prime: Nat, effort: Level, hints: [Nat]) -> Bool {
   if screening.is_settled_by_trial(prime) { return true }
   from_below = proven_part(difference(prime, one), effort, hints).add(one)
   if is_less(prime, from_below.pow(2)) { return true }
@@ -338,7 +338,7 @@ fn is_in_reach(prime: Nat, effort: Effort, hints: [Nat]) -> Bool {
   is_less(prime, from_above.pow(2))
 }
 
-fn proven_part(whole: Nat, effort: Effort, hints: [Nat]) -> Nat {
+fn proven_part(whole: Nat, effort: Level, hints: [Nat]) -> Nat {
   var total = one
   for factor in factor_fully(whole, effort, hints).factors {
     if is_in_reach(factor.prime, effort, hints) {
