@@ -39,28 +39,6 @@ pub proof fn higher_level_has_more_curves(lower: Level, higher: Level) {
   claim if lower <= higher { curves_up_to(lower) <= curves_up_to(higher) }
 }
 
-// A level takes about as long as the one before it does on a number this many times as long.
-const length_per_level = 3
-
-// Lets a number that's shorter than `bits` have its levels sooner, up to `most_effort`.
-pub data HeadStart { bits: Int, most_effort: Level }
-
-pub const no_head_start = HeadStart { bits: 0, most_effort: 0 }
-
-// Returns the level that takes this number about as long as `effort` takes one of the full length.
-pub fn HeadStart.effort_for(self, number: Nat, effort: Level) -> Level {
-  claim effort <= result <= max(effort, @most_effort)
-
-  if effort == 0 { return effort }
-  var level = effort, times_shorter = @bits / number.bit_length()
-  while level < @most_effort and times_shorter >= length_per_level {
-    level += 1
-    times_shorter /= length_per_level
-  }
-
-  level
-}
-
 // Each prime of the second stage is a multiple of the stride, plus or minus one of the offsets.
 pub data Plan {
   settings: Settings,

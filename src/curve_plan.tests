@@ -33,14 +33,3 @@ test "each level is about ten times the work of the one before" {
     expect curves_up_to(level) == curves_up_to(level - 1) + settings_for(level).curves
   }
 }
-
-test "a number runs a level ahead for each third of the length, but not beyond the effort" {
-  (bits, ahead) = each((99, 0), (299, 0), (300, 1), (899, 1), (900, 2), (2_700, 3), (1 << 40, 4))
-  head_start = HeadStart { bits, most_effort: 5 }
-  number = one.shl(99)
-  expect head_start.effort_for(number, 1) == 1 + ahead
-  expect head_start.effort_for(number, 5) == 5
-
-  // Trial division comes first everywhere.
-  expect head_start.effort_for(number, 0) == 0
-}

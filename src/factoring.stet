@@ -3,7 +3,7 @@ import big { Nat }
 import ./arithmetic { is_less, is_one, one, quotient, remainder }
 import ./batches
 import ./certificate { Factor }
-import ./curve_plan { CurveLevel, HeadStart, Level, Plan, Plans }
+import ./curve_plan { CurveLevel, Level, Plan, Plans }
 import ./curves
 import ./number_theory { is_composite }
 import ./roots
@@ -166,24 +166,26 @@ pub fn Factoring.expose_one(edit self) -> Bool {
   true
 }
 
-// Runs curves until a composite splits. Returns false once the effort is used up on them all.
-pub fn Factoring.split_one(
-  edit self,
-  effort: Level,
-  edit plans: Plans,
-  head_start: HeadStart = curve_plan.no_head_start,
-) -> Bool {
+// Runs curves, cheapest first, until a composite splits. Returns false once each composite has had
+// the level that `level_for` gives it.
+pub fn Factoring.split_one(edit self, edit plans: Plans, level_for: pure fn(Nat) -> Level) -> Bool {
   claim if not result {
-    every part in @composites { part.has_resisted(effort) }
+    every part in @composites { part.has_resisted(level_for(part.number)) }
   }
 
-  for level in 1..=max(effort, head_start.most_effort) {
-    invariant every part in @composites { part.has_resisted(min(level - 1, effort)) }
+  for level in 1..=curve_plan.top_level {
+    invariant every part in @composites {
+      part.has_resisted(min(level - 1, level_for(part.number)))
+    }
 
     end = curve_plan.curves_up_to(level)
     for at in 0..@composites.size {
+      invariant every index, part in @composites {
+        part.has_resisted(min(if index < at { level } else { level - 1 }, level_for(part.number)))
+      }
+
       if @composites[at].curves_tried >= end { continue }
-      if level > head_start.effort_for(@composites[at].number, effort) { continue }
+      if level > level_for(@composites[at].number) { continue }
       plans.make_up_to(level)
       if @composites[at].run_curves(level, plans.for_level(level)) is some(divisor) {
         @split(at, divisor)

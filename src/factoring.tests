@@ -1,4 +1,5 @@
 import ./helpers { nat, small }
+import ./turns { Schedule, Sweep }
 
 fn Factoring.summary(self) -> Text {
   primes = @factors.map(factor => "{factor}").join(" ")
@@ -15,7 +16,7 @@ expect Factoring.new(nat("2305843009213693951").pow(6)).summary() == "2305843009
 
 fn factored(whole: Nat, effort: Level) -> Factoring {
   var factoring = Factoring.new(whole), plans = Plans.new()
-  while factoring.split_one(effort, edit plans) {}
+  while factoring.split_one(edit plans, _ => effort) {}
   factoring.factors.sort_with((a, b) => is_less(a.prime, b.prime))
   factoring
 }
@@ -141,17 +142,18 @@ test "an effort runs its first and last curves, and none of the next level's" {
   )
   whole = small(prime).mul(nat("170141183460469231731687303715884105727"))
   var factoring = Factoring.new(whole), plans = Plans.new()
-  expect not factoring.split_one(effort - 1, edit plans)
+  expect not factoring.split_one(edit plans, _ => effort - 1)
   expect factoring.composites == [Part { number: whole, curves_tried: curve / 32 * 32 }]
-  expect factoring.split_one(effort, edit plans) and factoring.composites.is_empty()
+  expect factoring.split_one(edit plans, _ => effort) and factoring.composites.is_empty()
 }
 
 test "each composite gets the head start of its own length" {
   short = nat("1000000000000000003").mul(nat("2305843009213693951"))
   long = nat("170141183460469231731687303715884105727").mul(nat("618970019642690137449562111"))
   var factoring = Factoring.new(short.mul(long), [short]), plans = Plans.new()
-  head_start = HeadStart { bits: 3 * short.bit_length(), most_effort: 7 }
-  expect not factoring.split_one(1, edit plans, head_start)
+  schedule = Schedule { bits: 3 * short.bit_length(), effort: 7, allowed_sides: :both }
+  sweep = Sweep { schedule, level: 1, sides: :both }
+  expect not factoring.split_one(edit plans, composite => sweep.level_for(composite))
   expect factoring.composites
     == [Part { number: short, curves_tried: 64 }, Part { number: long, curves_tried: 32 }]
 }
@@ -165,7 +167,7 @@ test "no piece of a split counts a curve that would split it" (draws: [u32; 4]) 
   }
 
   var factoring = Factoring.new(whole), plans = Plans.new()
-  while factoring.split_one(1, edit plans) {
+  while factoring.split_one(edit plans, _ => 1) {
     for part in factoring.composites {
       for index in 0..part.curves_tried {
         expect curves.find_divisor(part.number, index, plans.for_level(1)) is none

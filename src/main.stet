@@ -10,6 +10,7 @@ import ./curve_plan { Level }
 import ./factoring { Part }
 import ./generator
 import ./prover
+import ./turns { Sides }
 
 // Proves numbers prime with Pocklington certificates, and checks such certificates.
 type Command =
@@ -24,7 +25,7 @@ data Prove {
   short: Bool,        // leave out the steps for primes below 1,000,000
 }
 
-fn Prove.sides(self) -> prover.Sides {
+fn Prove.sides(self) -> Sides {
   if @minus_only { :minus_only } else { :both }
 }
 

@@ -4,23 +4,18 @@ import ./arithmetic { is_less, one, quotient, two }
 import ./batches
 import ./certificate { Evidence, Factor, Side, Step, Verdict }
 import ./checker
-import ./curve_plan { Level, HeadStart, Plans }
+import ./curve_plan { Level, Plans }
 import ./factoring { Factoring, Part }
 import ./number_theory { is_composite, is_prime }
 import ./pocklington
 import ./screening
 import ./small_primes
+import ./turns { Schedule, Sides, Sweep }
 
 pub type Outcome = prime(certificate: Text) | composite(certificate: Text) | unproven(Attempt)
 
-// Which neighbors of its primes a proof may use.
-pub type Sides = minus_only | both
-
 const witnesses_at_a_time = 4
 const small_witnesses = 8
-
-// Above this level, curves cost too much to spend on a number that only passed the quick rounds.
-const last_quick_effort = 2
 
 fn product(factors: [Factor]) -> Nat {
   var total = one
@@ -80,8 +75,8 @@ fn find_step(side: Side, number: Nat, factors: List<Factor>) -> Step fails Evide
 // The work so far on a number that has no step yet.
 pub type Attempt {
   below: Factoring,
-  above: Factoring?,  // none if only the minus side was tried
-  failed_at: Level,
+  above: Factoring?,                    // none if only the minus side was tried
+  failed_at: Level,                     // that of the last sweep that tried it
   pub readonly in_the_way: List<Part>,  // its own composites, and those that hold up its factors
 }
   claim every part in @in_the_way { part.has_resisted(@failed_at) }
@@ -92,8 +87,8 @@ spec fn lists(parts: [Part], wanted: [Part]) -> Bool {
   }
 }
 
-// Says that each side that was tried is this number's, and that what's left of it has had all of
-// the effort, and is listed.
+// Says that each side that was tried is this number's, and that what's left of it has had the
+// last sweep's level, and is listed.
 spec fn Attempt.has_run_out_on(self, number: Nat) -> Bool {
   @below.whole.value() == number.value() - 1
     and @below.has_resisted(@failed_at)
@@ -106,44 +101,40 @@ spec fn Attempt.has_run_out_on(self, number: Nat) -> Bool {
 }
 
 type Search {
-  bits: Int,  // the length of the number that was asked about
-  most_effort: Level,
   hints: List<Nat>,
-  thorough_from: Level,  // the first level that ends with the thorough rounds
-  sides: Sides,
   steps: Map<Nat, Step> = Map(),
   stuck: Map<Nat, Attempt> = Map(),
   plans: Plans = Plans.new(),
 }
   claim every number, attempt in @stuck { attempt.has_run_out_on(number) }
 
-// Returns true if trying again, with this effort and these sides, would do nothing new.
-fn Attempt.covers(self, effort: Level, sides: Sides) -> Bool {
-  @failed_at >= effort and (sides is :minus_only or @above is not none)
+// Returns true if trying again in this sweep would do nothing new.
+fn Attempt.covers(self, sweep: Sweep) -> Bool {
+  @failed_at >= sweep.level and (sweep.sides is :minus_only or @above is not none)
 }
 
 // Tries to add steps for a number that passed the screening, and for the factors that it rests on.
-fn Search.try_proof(edit self, number: Nat, effort: Level) -> Bool fails Evidence {
+fn Search.try_proof(edit self, number: Nat, sweep: Sweep) -> Bool fails Evidence {
   claim if succeeds and not result {
-    @stuck.get(number) is some(attempt) and attempt.covers(effort, @sides)
+    @stuck.get(number) is some(attempt) and attempt.covers(sweep)
   }
 
   if number == two or @steps.has(number) { return true }
-  if @stuck.get(number) is some(attempt) and attempt.covers(effort, @sides) { return false }
+  if @stuck.get(number) is some(attempt) and attempt.covers(sweep) { return false }
   earlier = @stuck.swap_remove(number)
 
   var below = earlier?.below else @start_factoring(:minus, number)
-  if @try_side(:minus, number, edit below, effort) { return true }
-  var in_the_way = @obstacles(below, effort)
-  if @sides is :minus_only {
-    @stuck[number] = Attempt { below, above: none, failed_at: effort, in_the_way }
+  if @try_side(:minus, number, edit below, sweep) { return true }
+  var in_the_way = @obstacles(below, sweep)
+  if sweep.sides is :minus_only {
+    @stuck[number] = Attempt { below, above: none, failed_at: sweep.level, in_the_way }
     return false
   }
 
   var above = earlier?.above else @start_factoring(:plus, number)
-  if @try_side(:plus, number, edit above, effort) { return true }
-  add_new(edit in_the_way, @obstacles(above, effort))
-  @stuck[number] = Attempt { below, above, failed_at: effort, in_the_way }
+  if @try_side(:plus, number, edit above, sweep) { return true }
+  add_new(edit in_the_way, @obstacles(above, sweep))
+  @stuck[number] = Attempt { below, above, failed_at: sweep.level, in_the_way }
   false
 }
 
@@ -151,36 +142,33 @@ fn Search.start_factoring(self, side: Side, number: Nat) -> Factoring {
   Factoring.new(pocklington.neighbor(side, number), @hints)
 }
 
-// Without this, a side that only has something short to split would wait for the other side's long
-// curves.
-fn Search.head_start(self) -> HeadStart {
-  if @sides is :minus_only { return curve_plan.no_head_start }
-  HeadStart { bits: @bits, most_effort: @most_effort }
-}
-
-// Goes on factoring one neighbor of the number, until that gives a step or the effort runs out.
+// Goes on factoring one neighbor of the number, until that gives a step or its turn is over.
 fn Search.try_side(
   edit self,
   side: Side,
   number: Nat,
   edit factoring: Factoring,
-  effort: Level,
+  sweep: Sweep,
 ) -> Bool fails Evidence {
   claim factoring.whole == old factoring.whole
-  claim if succeeds and not result { factoring.has_resisted(effort) }
+  claim if succeeds and not result { factoring.has_resisted(sweep.level) }
 
-  head_start = @head_start()
-  is_thorough = head_start.effort_for(number, effort) >= @thorough_from
   var unproven = Set<Nat>()
   loop {
     usable = factoring.factors.filter(factor => not unproven.has(factor.prime))
     chosen = choose_factors(side, usable, number) else {
-      if factoring.split_one(effort, edit @plans, head_start) { continue }
-      if is_thorough and factoring.expose_one() { continue }
+      if factoring.split_one(edit @plans, composite => sweep.level_for(composite)) { continue }
+      if sweep.retests_factors_beside(number) and factoring.expose_one() { continue }
+
+      // A composite that ran ahead has had the sweep's level too.
+      prove every part in factoring.composites { part.has_resisted(sweep.level) } by {
+        curve_plan.higher_level_has_more_curves(sweep.level, sweep.level_for(part.number))
+      }
+
       return false
     }
 
-    if @first_unproven(chosen, effort) is some(prime) {
+    if @first_unproven(chosen, sweep) is some(prime) {
       unproven.add(prime)
     } else {
       @steps[number] = find_step(side, number, chosen)
@@ -189,38 +177,35 @@ fn Search.try_side(
   }
 }
 
-fn Search.first_unproven(edit self, factors: [Factor], effort: Level) -> Nat? {
+fn Search.first_unproven(edit self, factors: [Factor], sweep: Sweep) -> Nat? {
   // The largest is the likeliest to fail. One that turns out to be composite is passed over too,
   // and is only split if there's no way round it.
   for factor in reverse factors {
-    if not (@try_factor(factor.prime, effort) catch _ { false }) { return factor.prime }
+    if not (@try_factor(factor.prime, sweep) catch _ { false }) { return factor.prime }
   }
 
   none
 }
 
-// A factor that a high level has just found starts from the lowest, or else its minus side would
-// get every level before its plus side got any.
-fn Search.try_factor(edit self, prime: Nat, effort: Level) -> Bool fails Evidence {
-  lowest = if @sides is :both { 0 } else { effort }
-  for level in lowest..=effort {
-    if @try_proof(prime, level) { return true }
+fn Search.try_factor(edit self, prime: Nat, sweep: Sweep) -> Bool fails Evidence {
+  for turn in sweep.sweeps_for_factor() {
+    if @try_proof(prime, turn) { return true }
   }
 
   false
 }
 
 // Lists each composite once, though several of the factors may be stuck on the same one.
-fn Search.obstacles(self, factoring: Factoring, effort: Level) -> List<Part> {
-  proved require factoring.has_resisted(effort)
+fn Search.obstacles(self, factoring: Factoring, sweep: Sweep) -> List<Part> {
+  proved require factoring.has_resisted(sweep.level)
   claim lists(result, factoring.composites)
-  claim every part in result { part.has_resisted(effort) }
+  claim every part in result { part.has_resisted(sweep.level) }
 
   var parts = List<Part>()
   add_new(edit parts, factoring.composites)
   for factor in factoring.factors {
-    if @stuck.get(factor.prime) is some(attempt) and attempt.covers(effort, @sides) {
-      proof curve_plan.higher_level_has_more_curves(effort, attempt.failed_at)
+    if @stuck.get(factor.prime) is some(attempt) and attempt.covers(sweep) {
+      proof curve_plan.higher_level_has_more_curves(sweep.level, attempt.failed_at)
       add_new(edit parts, attempt.in_the_way)
     }
   }
@@ -257,10 +242,12 @@ fn Search.outcome_for_prime(self, number: Nat) -> Outcome {
 }
 
 // Fails with the evidence if the number is composite.
-fn look_for_proof(number: Nat, most_effort: Level, hints: [Nat], sides: Sides) -> Outcome
+fn look_for_proof(number: Nat, effort: Level, hints: [Nat], sides: Sides) -> Outcome
     fails Evidence {
   claim if succeeds and result is :unproven(stuck) {
-    stuck.has_run_out_on(number) and stuck.covers(most_effort, sides)
+    stuck.has_run_out_on(number)
+      and stuck.failed_at >= effort
+      and if sides is :both { stuck.above is not none }
   }
 
   claim if succeeds and result is :unproven(_) {
@@ -270,24 +257,11 @@ fn look_for_proof(number: Nat, most_effort: Level, hints: [Nat], sides: Sides) -
 
   if screening.find_evidence(number) is some(evidence) { fail evidence }
 
-  thorough_from = min(most_effort, last_quick_effort)
-
-  // More readers can check a proof with no plus-step, so one that takes no curves is preferred.
-  var search = Search {
-    bits: number.bit_length(),
-    most_effort,
-    hints,
-    thorough_from,
-    sides: :minus_only,
-  }
-
-  if search.try_proof(number, 0) { return search.outcome_for_prime(number) }
-  search.sides = sides
-
-  // Each sweep covers the whole tree, so a hard branch can't hold up an easy way round it.
-  for effort in 0..=most_effort {
-    if search.try_proof(number, effort) { return search.outcome_for_prime(number) }
-    if effort == thorough_from and screening.look_harder(number) is some(evidence) { fail evidence }
+  schedule = Schedule { bits: number.bit_length(), effort, allowed_sides: sides }
+  var search = Search { hints }
+  for sweep in schedule.sweeps() {
+    if search.try_proof(number, sweep) { return search.outcome_for_prime(number) }
+    if sweep.retests_number() and screening.look_harder(number) is some(evidence) { fail evidence }
   }
 
   attempt = search.stuck.get(number) else panic("a number that has no step is stuck")

@@ -274,15 +274,10 @@ test "nor does the easy side of a factor that's only found at a high level" {
 test "a short prime gets its levels sooner, but none above the effort" {
   // Both sides of `short` resist level 2.
   short = difference(one.shl(255), small(19))
-  var search = Search {
-    bits: 9 * 255,
-    most_effort: each(2, 3),
-    hints: [],
-    thorough_from: 2,
-    sides: :both,
-  }
-
-  expect search.try_proof(short, 1) == (search.most_effort == 3)
+  schedule = Schedule { bits: 9 * 255, effort: each(2, 3), allowed_sides: :both }
+  var search = Search { hints: [] }
+  expect search.try_proof(short, Sweep { schedule, level: 1, sides: :both })
+    == (schedule.effort == 3)
 }
 
 test "a proof that takes no curves and no plus-step is preferred" {
@@ -324,7 +319,7 @@ test "effort and hints reach a composite through any mix of sides" {
 
 fn factor_fully(whole: Nat, effort: Level, hints: [Nat]) -> Factoring {
   var factoring = Factoring.new(whole, hints), plans = Plans.new()
-  while factoring.split_one(effort, edit plans) or factoring.expose_one() {}
+  while factoring.split_one(edit plans, _ => effort) or factoring.expose_one() {}
   factoring
 }
 
