@@ -27,7 +27,8 @@ pub type Line =
   | step(Step)
   | evidence(Evidence)
   | blank
-  | unreadable(Side?)  // It holds the kind of step that its first word names, if any.
+  | mistyped_step(Side)  // Its first word names this kind of step, but the others don't fit.
+  | unreadable
 
 // A number below this is called small. A small prime needs no step.
 const small_limit = 1_000_000
@@ -92,34 +93,48 @@ fn parse_factor(word: Str) -> Factor? {
   Factor { prime, exponent: try Exponent.of(try digits.parse_digits(10)) }
 }
 
-fn parse_words(take words: WordParts) -> Line? {
-  // A line can have millions of words, so only those that can come before its factors are listed.
-  var opening = List<Str>()
-  while opening.size < 7 and words.next() is some(word) { opening.push(word) }
-  match opening {
-    [] => :blank
-    ["prime", number] => :heading(:prime(try parse_number(number)))
-    ["composite", number] => :heading(:composite(try parse_number(number)))
-    ["divisor", divisor] => :evidence(:divisor(try parse_number(divisor)))
-    ["fermat-witness", base] => :evidence(:fermat(try parse_number(base)))
-    [keyword, number, "witness", witness, "rest", rest, "factors"] => {
-      var factors = List<Factor>()
-      for word in take words { factors.push(try parse_factor(word)) }
-      if factors.is_empty() { return none }
-      :step(Step {
-        side: try parse_side(keyword),
-        number: try parse_number(number),
-        witness: try parse_number(witness),
-        rest: try parse_number(rest),
-        factors,
-      })
-    }
+fn word_after(label: Str, edit words: WordParts) -> Str? {
+  if words.next() == label { words.next() } else { none }
+}
+
+// Reads what follows a step's first word. Long numbers are slow to read, so its shape comes first.
+fn parse_step(side: Side, take words: WordParts) -> Line? {
+  number = try words.next()
+  witness = try word_after("witness", edit words)
+  rest = try word_after("rest", edit words)
+  var factors: List<Factor> = [try parse_factor(try word_after("factors", edit words))]
+  for word in take words { factors.push(try parse_factor(word)) }
+  :step(Step {
+    side,
+    number: try parse_number(number),
+    witness: try parse_number(witness),
+    rest: try parse_number(rest),
+    factors,
+  })
+}
+
+// Reads what follows the first word of a heading or of evidence, which is just one number.
+fn parse_statement(keyword: Str, take words: WordParts) -> Line? {
+  digits = try words.next()
+  if words.next() is not none { return none }
+  match keyword {
+    "prime" => :heading(:prime(try parse_number(digits)))
+    "composite" => :heading(:composite(try parse_number(digits)))
+    "divisor" => :evidence(:divisor(try parse_number(digits)))
+    "fermat-witness" => :evidence(:fermat(try parse_number(digits)))
     else => none
   }
 }
 
+// A line can have millions of words, so they're taken one at a time, and never listed.
 fn parse_line(line: Str) -> Line {
-  parse_words(line.words()) else :unreadable(parse_side(line.words().first() else ""))
+  var words = line.words()
+  keyword = words.next() else return :blank
+  if parse_side(keyword) is some(side) {
+    parse_step(side, words) else :mistyped_step(side)
+  } else {
+    parse_statement(keyword, words) else :unreadable
+  }
 }
 
 // Returns one item for each line, so that a fault above an unreadable line can be reported first.
@@ -145,18 +160,17 @@ pub type Reader {
 // All of the lines, including those that have been read.
 pub spec fn Reader.lines(self) -> List<Line> { @text.line_list().map(line => line_of(line)) }
 
-// A proof's bytes can be any at all, but those of a real line always pass this test.
+// This is `parse_line` for claims. They split a text with the library's `line_list`, which gives
+// bytes, while `parse_line` needs a Str. The test says that the bytes are one. Every line of a real
+// text passes it, so the other branch is only there to give any bytes an answer.
 spec fn line_of(bytes: [u8]) -> Line {
-  if bytes.size <= Size.max_items() and is_utf8(bytes) {
-    parse_line(bytes)
-  } else {
-    :unreadable(none)
-  }
+  if bytes.size <= Size.max_items() and is_utf8(bytes) { parse_line(bytes) } else { :unreadable }
 }
 
 pub fn Reader.new(text: Str) -> Reader {
   claim result.lines() == parse(text) and result.line_number == 0
 
+  // `parse` splits with `Str.lines`, which drops a byte-order mark, so this has to as well.
   unmarked = text.trim_prefix("\u{feff}")
   Reader { text: unmarked, rest: unmarked }
 }
@@ -170,6 +184,8 @@ pub fn Reader.next(edit self) -> Line? {
   (line, after) = @rest.cut('\n')
   @rest = after else ""
   @line_number += 1
+
+  // As in `parse`, a carriage return is only dropped as part of CR LF.
   parse_line(if after is none { line } else { line.trim_suffix("\r") })
 }
 

@@ -15,16 +15,11 @@ test "spaces and line endings don't matter" {
     == parse("step 13 witness 2 rest 3 factors 2^2\n\n")
 }
 
-test "anything else is unreadable" {
+test "a line that only starts like a step is a mistyped one of that kind" {
   line = each(
-    "prime",
-    "prime -7",
-    "prime 7 11",
-    "prime 0x7",
-    "Prime 7",
+    "step",
     "step 13 witness 2 rest 3 factors",
     "plus-step 7 witness 3 rest 1 factors",
-    "minus-step 13 witness 2 rest 3 factors 2^2",
     "step 13 witness 2 factors 2^2",
     "step 13 witness 2 rest 3 factors 2^",
     "step 13 witness 2 rest 3 factors 2^0",
@@ -32,7 +27,19 @@ test "anything else is unreadable" {
     "step 13 witness 2 rest 3 factors 2^2^1",
     "step 13 witness 2 rest 3 factors 2^99999999999999999999",
   )
-  expect parse(line) is [:unreadable(_)]
+  expect parse(line) == [:mistyped_step(if line.starts_with("plus") { :plus } else { :minus })]
+}
+
+test "anything else is unreadable" {
+  line = each(
+    "prime",
+    "prime -7",
+    "prime 7 11",
+    "prime 0x7",
+    "Prime 7",
+    "minus-step 13 witness 2 rest 3 factors 2^2",
+  )
+  expect parse(line) == [:unreadable]
 }
 
 test "an exponent can be up to 2^63 - 1" {

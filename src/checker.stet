@@ -75,7 +75,7 @@ spec fn is_sound(line: Line, above: [Line], verdict: Verdict) -> Bool {
       and every factor in step.factors { is_covered(factor.prime, above) }
     :evidence(evidence) =>
       verdict is :composite(number) and is_true_evidence(evidence, number.value())
-    :heading(_) | :unreadable(_) => false
+    :heading(_) | :mistyped_step(_) | :unreadable => false
   }
 }
 
@@ -157,14 +157,19 @@ fn step_problem(line: Line, proven: Set<Nat>) -> Problem? {
     }
   }
 
-  if line is :blank { return none }
-  if line is :unreadable(some(side)) { return :not_a_step(side) }
-  :step(step) = line else return :not_a_step(:minus)
-  for factor in step.factors {
-    if not is_known_prime(factor.prime, proven) { return :unproven_factor(factor.prime) }
-  }
+  match line {
+    :blank => none
+    :step(step) => {
+      for factor in step.factors {
+        if not is_known_prime(factor.prime, proven) { return :unproven_factor(factor.prime) }
+      }
 
-  :flawed_step(step.side, try pocklington.find_flaw(step))
+      :flawed_step(step.side, try pocklington.find_flaw(step))
+    }
+    :mistyped_step(side) => :not_a_step(side)
+    // Nothing says which kind of step was meant, so the advice is for the usual one.
+    :heading(_) | :evidence(_) | :unreadable => :not_a_step(:minus)
+  }
 }
 
 fn check_prime(number: Nat, edit reader: Reader) {
