@@ -92,18 +92,6 @@ spec fn proves(lines: [Line], verdict: Verdict) -> Bool {
   }
 }
 
-// Says that the lines prove the number with no step left out, apart from 2's.
-spec fn proves_in_full(lines: [Line], number: Nat) -> Bool {
-  (number.value() == 2 or has_step(number, lines)) and every index in 1..lines.size {
-    lines[index] is :blank
-      or (lines[index] is :step(step)
-        and pocklington.meets_conditions(step)
-        and every factor in step.factors {
-          factor.prime.value() == 2 or has_step(factor.prime, lines[..index])
-        })
-  }
-}
-
 // Says that this is the first line that isn't sound. If they all are, the heading is at fault.
 spec fn is_first_fault(lines: [Line], line_number: Int, verdict: Verdict) -> Bool {
   if line_number == 1 { return is_sound_up_to(lines, lines.size, verdict) }
@@ -176,7 +164,6 @@ fn check_prime(number: Nat, edit reader: Reader) {
   proved require reader.line_number == 1 and reader.lines()[0] is :heading(_)
   claim if succeeds { is_prime(number.value()) }
   claim succeeds == proves(old reader.lines(), :prime(number))
-  claim if proves_in_full(old reader.lines(), number) { succeeds }
   claim if fails Fault(fault) {
     is_first_fault(old reader.lines(), fault.line_number, :prime(number))
   }

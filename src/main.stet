@@ -85,18 +85,8 @@ fn prove_report(digits: Str, options: Prove) -> Report {
     }
   }
 
-  // Only the search gives up, and on this number, with the effort and the sides that were asked
-  // for.
-  claim if succeeds and result.status is :unproven {
-    any prover.decide(tried, spent, _, sides) returned :unproven(attempt) {
-      certificate.parse_number(digits.trim()) == tried
-        and spent == (options.effort else prover.default_effort(tried))
-        and (sides is :minus_only) == options.minus_only
-        and result.text == unproven_text(tried, spent, attempt.in_the_way)
-    }
-  }
-
-  // The search isn't told of --short, and its verdict stands. Only a prime's text can change.
+  // The search is given what was asked for, and isn't told of --short. Its verdict stands, so only
+  // the search gives up, and --short can only change a prime's text.
   claim if succeeds {
     last prover.decide(tried, spent, known, sides) returned outcome
       and certificate.parse_number(digits.trim()) == tried
@@ -106,7 +96,8 @@ fn prove_report(digits: Str, options: Prove) -> Report {
       and match outcome {
         :prime(full) => result.status is :prime and is_printed_as(full, options.short, result.text)
         :composite(text) => result.status is :composite and result.text == text
-        :unproven(_) => result.status is :unproven
+        :unproven(attempt) => result.status is :unproven
+          and result.text == unproven_text(tried, spent, attempt.in_the_way)
       }
   }
 
