@@ -1,4 +1,4 @@
-import ./helpers { small }
+import ./helpers { mersenne, small }
 
 fn power(base: Int, exponent: Int, prime: Int) -> Int {
   if exponent == 0 { return 1 }
@@ -30,7 +30,7 @@ fn after_first_stage(order: Int, plan: Plan) -> Int {
 test "a curve finds a prime whenever its order there has small enough factors" {
   prime = 70_001
   plan = Plan.new(1)
-  number = small(prime).mul(difference(one.shl(61), one))
+  number = small(prime).mul(mersenne(61))
   var first_stage_finds = 0, second_stage_finds = 0
   for index in 0..12 {
     order = plain_order(index, prime)
@@ -74,7 +74,7 @@ test "the last curves of the highest effort still find a prime" {
   plan = Plan.new(1)
   end = curve_plan.curves_up_to(7)
   for index in end - 4..end {
-    expect find_divisor(prime.mul(difference(one.shl(127), one)), index, plan) == prime
+    expect find_divisor(prime.mul(mersenne(127)), index, plan) == prime
   }
 }
 
@@ -96,6 +96,6 @@ test "each level's first curve reaches the far end of its second stage" {
   curve = suyama(ring, small(prime), index) else panic("the curve exists")
   expect ring.scaled(first_stage(ring, curve, small(12 * last)).z).gcd(small(prime)) == small(prime)
 
-  number = small(prime).mul(difference(one.shl(127), one))
+  number = small(prime).mul(mersenne(127))
   expect find_divisor(number, index, Plan.new(level)) == small(prime)
 }

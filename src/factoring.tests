@@ -1,4 +1,4 @@
-import ./helpers { nat, small }
+import ./helpers { Impostor, nat, small }
 import ./turns { Schedule, Sweep }
 
 fn Factoring.summary(self) -> Text {
@@ -110,14 +110,14 @@ test "useless hints change nothing" {
 }
 
 test "a composite that passed for a prime is filed again, and its primes are counted whole" {
-  impostor = small(65_707 * 131_413)
+  impostor = Impostor.ordinary.number()
   var alone = Factoring.new(impostor.pow(2).shl(1))
   expect alone.summary() == "2 {impostor}^2 | "
   expect alone.expose_one() and alone.summary() == "2 | {impostor}"
   expect not alone.expose_one()
 
   // Here one of its primes is also found by itself, after it.
-  var shared = Factoring.new(impostor.mul(small(65_707)))
+  var shared = Factoring.new(impostor.mul(Impostor.ordinary.p))
   shared.split(0, impostor)
   expect shared.summary() == "{impostor} 65707^2 | "
   expect shared.expose_one() and shared.summary() == "65707^2 131413 | "

@@ -1,6 +1,26 @@
 import tasks
 import ./arithmetic { difference }
-import ./helpers { is_prime_by_division, nat, small }
+import ./helpers { Impostor, is_prime_by_division, mersenne, nat, small }
+
+// Trial division can't split this, and level 1 can.
+const hard_p = small(1_000_003)
+const hard_q = small(10_000_691)
+const hard_core = hard_p.mul(hard_q)
+
+// With only its minus side, `hard` can't be proved until that's split, and `easy` takes no curves.
+const hard = hard_core.shl(1).add(one)
+const easy = small(100_000_000_032_277)
+
+// Given `hard` as a hint, this prime's proof tries that factor first, and then does without it.
+const detour = hard.mul(easy).shl(27).add(one)
+
+// Returns the first prime whose neighbor on this side is an even multiple of the factor.
+fn prime_with(side: Side, factor: Nat) -> Nat {
+  stride = factor.shl(1)
+  var number = if side is :minus { stride.add(one) } else { difference(stride, one) }
+  while screening.find_evidence(number) is not none { number = number.add(stride) }
+  number
+}
 
 fn Outcome.unfactored(self) -> List<Nat> {
   :unproven(attempt) = self else panic("it isn't unproven")
@@ -39,7 +59,7 @@ test "the default effort is what README.md gives, on both sides of each boundary
     (1_000_000, 1),
   )
   expect default_effort(one.shl(bits - 1)) == effort
-  expect default_effort(difference(one.shl(bits), one)) == effort
+  expect default_effort(mersenne(bits)) == effort
 }
 
 test "a certificate leaves out the factors that it doesn't need" {
@@ -74,9 +94,8 @@ test "a composite that gets past the screening is exposed by the search for a wi
 }
 
 test "a prime is unproven until the effort is enough" {
-  expect decide_minus(small(2 * 1_000_003 * 10_000_691 + 1), 0).unfactored()
-    == [small(1_000_003 * 10_000_691)]
-  expect decide_minus(small(2 * 1_000_003 * 10_000_691 + 1), 1) is :prime(_)
+  expect decide_minus(hard, 0).unfactored() == [hard_core]
+  expect decide_minus(hard, 1) is :prime(_)
 }
 
 test "a prime is proved when it takes two factors from the same curve" {
@@ -85,55 +104,29 @@ test "a prime is proved when it takes two factors from the same curve" {
 }
 
 test "what's unfactored further down the tree is reported" {
-  expect decide_minus(small(50 * 20_001_442_004_147 + 1), 0).unfactored()
-    == [small(1_000_003 * 10_000_691)]
+  expect decide_minus(hard.mul(small(50)).add(one), 0).unfactored() == [hard_core]
 }
 
 test "a factor that can't be proved is passed over for one that can" {
-  hard = small(20_001_442_004_147)
-  easy = small(100_000_000_032_277)
-  :prime(text) =
-    decide_minus(hard.mul(easy).shl(27).add(one), 0, [hard]) else panic("it's unproven")
+  :prime(text) = decide_minus(detour, 0, [hard]) else panic("it's unproven")
   expect text.contains("step {easy} ") and not text.contains("step {hard} ")
 }
 
-// Each of these is p * (2 p - 1), and passes the quick rounds of the strong test. The search for a
-// witness exposes the first two. The third never gets that far, as the number below it is hard too.
-const impostors = [(65_707, 131_413), (51_068_107, 102_136_213), (2_099_827, 4_199_653)]
-
-// Returns the first prime that's 1 above an even multiple of the factor.
-fn prime_above(factor: Nat) -> Nat {
-  var number = factor.shl(1).add(one)
-  while screening.find_evidence(number) is not none { number = number.add(factor.shl(1)) }
-  number
-}
-
-// The same, but 1 below it.
-fn prime_below(factor: Nat) -> Nat {
-  var number = difference(factor.shl(1), one)
-  while screening.find_evidence(number) is not none { number = number.add(factor.shl(1)) }
-  number
-}
-
 test "a composite factor that passes the screening is listed, and split like any other" {
-  (p, q) = impostors[each(0..3)]
-  impostor = small(p * q)
-  expect screening.find_evidence(impostor) is none
+  impostor = each(Impostor.ordinary, :stubborn, :stuck)
+  expect screening.find_evidence(impostor.number()) is none
 
-  number = prime_above(impostor)
-  expect decide_minus(number, 0).unfactored() == [impostor]
-  expect decide_minus(number, 0, [small(p)]) is :prime(_)
+  // What's unfactored below `stuck` isn't listed, since it's no help.
+  number = prime_with(:minus, impostor.number())
+  expect decide_minus(number, 0).unfactored() == [impostor.number()]
+  expect decide_minus(number, 0, [impostor.p]) is :prime(_)
   expect decide_minus(number, 1) is :prime(_)
 }
 
 test "a composite that passes the screening is never called unproven" {
-  (p, q) = impostors[each(0..3)]
-  expect decide(small(p * q), each(0, 1), sides: each(Sides.all)) is :composite(_)
+  impostor = each(Impostor.ordinary, :stubborn, :stuck)
+  expect decide(impostor.number(), each(0, 1), sides: each(Sides.all)) is :composite(_)
 }
-
-// The p of another impostor. The number below that one resists the first four levels at least.
-const long_p = nat("100000000000000000000000000000000000000000011782959")
-const long_impostor = long_p.mul(difference(long_p.shl(1), one))
 
 // Allows the highest effort, but only the time for its first few sweeps of each side.
 fn decide_promptly(number: Nat, hints: [Nat] = [], sides: Sides = :both) -> Outcome {
@@ -142,75 +135,66 @@ fn decide_promptly(number: Nat, hints: [Nat] = [], sides: Sides = :both) -> Outc
 }
 
 test "a composite that passes the screening is exposed before the long levels" {
-  expect screening.find_evidence(long_impostor) is none
-  expect decide_promptly(long_impostor, sides: each(Sides.all)) is :composite(_)
+  expect screening.find_evidence(Impostor.long.number()) is none
+  expect decide_promptly(Impostor.long.number(), sides: each(Sides.all)) is :composite(_)
 }
 
 test "wherever a composite passes for a prime, it doesn't hold up an easy proof" {
-  impostor_at = each(0..=impostors.size)
-  p = impostors.get(impostor_at).map(primes => small(primes.0)) else long_p
-  var divisor = p.mul(difference(p.shl(1), one))
-  for _ in 0..each(0, 1, 2) { divisor = prime_above(divisor) }
+  impostor = each(Impostor.ordinary, :stubborn, :stuck, :long)
+  var divisor = impostor.number()
+  for _ in 0..each(0, 1, 2) { divisor = prime_with(:minus, divisor) }
 
   // The twos make up for `beside`, which would soak up any effort, but not for the divisor too.
-  beside = difference(one.shl(107), one).mul(difference(one.shl(127), one))
-  number = prime_above(divisor.mul(beside).shl(beside.bit_length()))
+  beside = mersenne(107).mul(mersenne(127))
+  number = prime_with(:minus, divisor.mul(beside).shl(beside.bit_length()))
 
   // A hint splits an impostor before it's screened. Without one, it has to be exposed first, and
   // then the curves can split the short ones.
-  hints: List<Nat> = if p == long_p or each(true, false) { [divisor, p] } else { [divisor] }
+  var hints: List<Nat> = [divisor]
+  if impostor is :long or each(true, false) { hints.push(impostor.p) }
   expect decide_promptly(number, hints, each(Sides.all)) is :prime(_)
 }
 
 test "a composite that the proof found a way round isn't listed" {
-  // The proof of `detour` tries `hard` first, and then does without it.
-  hard = small(20_001_442_004_147)
-  detour = hard.mul(small(100_000_000_032_277)).shl(27).add(one)
   below = small(1_000_003 * 1_000_033)
-  blocked = prime_above(below)
+  blocked = prime_with(:minus, below)
   beside = nat("10000000000000000051").mul(nat("100000000000000000039"))
-  number = prime_above(detour.mul(blocked).mul(beside))
+  number = prime_with(:minus, detour.mul(blocked).mul(beside))
   expect Set.of(decide_minus(number, 0, [hard, detour, blocked]).unfactored())
     == Set.of([beside, below])
 }
 
-test "what's unfactored below a composite factor isn't listed, since it's no help" {
-  impostor = small(2_099_827 * 4_199_653)
-  expect decide_minus(prime_above(impostor), 0).unfactored() == [impostor]
-}
-
 test "every composite that holds up a factor is listed" {
-  first = small(65_537 * 65_539)
-  second = small(1_000_003 * 10_000_691)
-  number = prime_above(prime_above(first.mul(second)))
-  expect Set.of(decide_minus(number, 0, [first]).unfactored()) == Set.of([first, second])
+  other = small(65_537 * 65_539)
+  number = prime_with(:minus, prime_with(:minus, other.mul(hard_core)))
+  expect Set.of(decide_minus(number, 0, [other]).unfactored()) == Set.of([other, hard_core])
 }
 
 test "a composite that holds up two factors is listed once" {
-  below = small(1_000_003 * 10_000_691)
-  first = prime_above(below)
-  second = prime_above(below.mul(small(3)))
-  expect decide_minus(prime_above(first.mul(second).shl(20)), 0, [first]).unfactored() == [below]
+  first = prime_with(:minus, hard_core)
+  second = prime_with(:minus, hard_core.mul(small(3)))
+  number = prime_with(:minus, first.mul(second).shl(20))
+  expect decide_minus(number, 0, [first]).unfactored() == [hard_core]
 }
 
 // The kinds of divisor that the number below a prime can have. All but the first are of no use
 // until p * q is split, which is `depth` steps of the proof further down.
-table Block         | p: Int                    | q: Int                    | depth: Int {
-  easy              | 100_000_000_032_277       | 1                         | 0
-  semiprime         | 65_537                    | 65_539                    | 0
-  impostor          | 65_707                    | 131_413                   | 0
-  stuck_impostor    | 2_099_827                 | 4_199_653                 | 0
-  hard              | 1_000_003                 | 10_000_691                | 1
-  deep              | 1_000_033                 | 1_000_037                 | 2
-  above_impostor    | 126_079                   | 252_157                   | 1
-  beyond_the_curves | 1_000_000_000_000_000_003 | 2_305_843_009_213_693_951 | 0
+table Block         | p: Nat                           | q: Nat                | depth: Int {
+  easy              | easy                             | one                   | 0
+  semiprime         | small(65_537)                    | small(65_539)         | 0
+  impostor          | Impostor.ordinary.p              | Impostor.ordinary.q() | 0
+  stuck_impostor    | Impostor.stuck.p                 | Impostor.stuck.q()    | 0
+  hard              | hard_p                           | hard_q                | 1
+  deep              | small(1_000_033)                 | small(1_000_037)      | 2
+  above_impostor    | Impostor.another.p               | Impostor.another.q()  | 1
+  beyond_the_curves | small(1_000_000_000_000_000_003) | mersenne(61)          | 0
 }
 
-fn Block.core(self) -> Nat { small(@p).mul(small(@q)) }
+fn Block.core(self) -> Nat { @p.mul(@q) }
 
 fn Block.divisor(self) -> Nat {
   var divisor = @core()
-  for _ in 0..@depth { divisor = prime_above(divisor) }
+  for _ in 0..@depth { divisor = prime_with(:minus, divisor) }
   divisor
 }
 
@@ -231,9 +215,9 @@ test "a prime is proved just when enough of it is in reach, and otherwise what's
     blockers.push(block)
   }
 
-  number = prime_above(multiple)
+  number = prime_with(:minus, multiple)
   least_divisor = quotient(difference(number, one), out_of_reach).add(one)
-  hints = blocks.map(block => block.divisor()) + hinted.map(block => small(block.p))
+  hints = blocks.map(block => block.divisor()) + hinted.map(block => block.p)
   outcome = decide_minus(number, if has_curves { 1 } else { 0 }, hints)
   if is_less(number, least_divisor.mul(least_divisor)) {
     expect outcome is :prime(_)
@@ -247,8 +231,6 @@ test "a prime is proved just when enough of it is in reach, and otherwise what's
 }
 
 // Both sides
-
-fn mersenne(exponent: Int) -> Nat { difference(one.shl(exponent), one) }
 
 // Trial division leaves one composite below this prime, and one above it.
 const hemmed_in = small(5_952_800_463_308_374_667)
@@ -266,7 +248,7 @@ test "nor does the easy side of a factor that's only found at a high level" {
   factor = mersenne(521)
   expect decide_minus(factor, 2) is :prime(_)
   multiple = factor.mul(small(480_511_746_297_857))
-  number = each(prime_above(multiple), prime_below(multiple))
+  number = prime_with(each(Side.all), multiple)
   expect decide(number, 1) is :unproven(_)
   expect decide(number, 2) is :prime(text) and text.contains("plus-step {factor} ")
 }
@@ -290,23 +272,17 @@ test "a proof that takes no curves and no plus-step is preferred" {
     """)
 
   // `hard` is tried first, and has a plus-step, but there's a way round it.
-  hard = small(20_001_442_004_147)
-  number = hard.mul(small(100_000_000_032_277)).shl(27).add(one)
   expect decide(hard, 0) is :prime(_)
-  expect decide(number, each(0, 4), [hard]) == decide_minus(number, 0, [hard])
+  expect decide(detour, each(0, 4), [hard]) == decide_minus(detour, 0, [hard])
 }
 
 test "what's in the way is listed for both sides, at any depth, with the minus side first" {
   expect decide(hemmed_in, 0).unfactored() == hems
 
-  stuck_below = decide(prime_above(hemmed_in.pow(2)), 0).unfactored()
+  stuck_below = decide(prime_with(:minus, hemmed_in.pow(2)), 0).unfactored()
   expect stuck_below.size == 3 and stuck_below[..2] == hems
-  stuck_above = decide(prime_below(hemmed_in.pow(2)), 0).unfactored()
+  stuck_above = decide(prime_with(:plus, hemmed_in.pow(2)), 0).unfactored()
   expect stuck_above.size == 3 and stuck_above[1..] == hems
-}
-
-fn prime_with(side: Side, factor: Nat) -> Nat {
-  if side is :minus { prime_above(factor) } else { prime_below(factor) }
 }
 
 test "effort and hints reach a composite through any mix of sides" {
@@ -351,7 +327,7 @@ test "the second side never costs a proof, and a prime is unproven only if neith
   twos: u8,
   has_curves: Bool,
 ) {
-  var multiple = one.shl(twos % 128), hints: List<Nat> = [small(hinted.p)]
+  var multiple = one.shl(twos % 128), hints: List<Nat> = [hinted.p]
   for (block, through) in blocks {
     divisor = through.map(inner => prime_with(inner, block.divisor())) else block.divisor()
     multiple = multiple.mul(divisor)

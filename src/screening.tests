@@ -1,5 +1,5 @@
 import ./checker
-import ./helpers { is_prime_by_division, nat, small }
+import ./helpers { Impostor, is_prime_by_division, nat, small }
 
 fn is_exposed(number: Nat, evidence: Evidence?) -> Bool {
   text = certificate.for_composite(number, evidence else return false)
@@ -40,7 +40,7 @@ expect strong_test(small(2047), small(2)) is none
 expect strong_test(small(2047), small(3)) == :fermat(small(3))
 
 test "a composite that passes ten rounds is exposed by the eleventh" {
-  impostor = small(51_068_107 * 102_136_213)
+  impostor = Impostor.stubborn.number()
   expect test_rounds(impostor, 0, 10) is none
   expect is_exposed(impostor, test_rounds(impostor, 10, 11))
   expect look_harder(impostor) == test_rounds(impostor, 10, 11)
