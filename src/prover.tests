@@ -14,6 +14,10 @@ const easy = small(100_000_000_032_277)
 // Given `hard` as a hint, this prime's proof tries that factor first, and then does without it.
 const detour = hard.mul(easy).shl(27).add(one)
 
+// Trial division leaves one composite below this prime, and one above it.
+const hemmed_in = small(5_952_800_463_308_374_667)
+const hems = [small(2_976_400_231_654_187_333), small(496_066_705_275_697_889)]
+
 // Returns the first prime whose neighbor on this side is an even multiple of the factor.
 fn prime_with(side: Side, factor: Nat) -> Nat {
   stride = factor.shl(1)
@@ -32,6 +36,18 @@ fn decide_minus(number: Nat, effort: Level, hints: [Nat] = []) -> Outcome {
   decide(number, effort, hints, :minus_only)
 }
 
+// Allows the highest effort, but only the time for its first few sweeps of each side.
+fn decide_promptly(number: Nat, hints: [Nat] = [], sides: Sides = :both) -> Outcome {
+  limits = tasks.Limits { cpu: :total(if sides is :both { 10s } else { 5s }) }
+  tasks.isolated(limits: limits, () => decide(number, 7, hints, sides))
+}
+
+// Verdicts and their certificates
+
+expect decide(two, 0) == :prime("prime 2\n")
+expect decide(small(3), 0) == :prime("prime 3\nstep 3 witness 2 rest 1 factors 2\n")
+expect decide(small(561), 0) == :composite("composite 561\ndivisor 3\n")
+
 test "every small number gets the right verdict" {
   start = each(2, 65_500, (1 << 32) - 100)
   for number in start..start + 200 {
@@ -43,23 +59,8 @@ test "every small number gets the right verdict" {
   }
 }
 
-expect decide(two, 0) == :prime("prime 2\n")
-expect decide(small(3), 0) == :prime("prime 3\nstep 3 witness 2 rest 1 factors 2\n")
-expect decide(small(561), 0) == :composite("composite 561\ndivisor 3\n")
-
-test "the default effort is what README.md gives, on both sides of each boundary" {
-  (bits, effort) = each(
-    (2, 4),
-    (1_200, 4),
-    (1_201, 3),
-    (3_500, 3),
-    (3_501, 2),
-    (10_000, 2),
-    (10_001, 1),
-    (1_000_000, 1),
-  )
-  expect default_effort(one.shl(bits - 1)) == effort
-  expect default_effort(mersenne(bits)) == effort
+test "a prime that no small number is a witness for" {
+  expect decide(nat("10888869450418352160768000001"), 0) is :prime(_)  // 27! + 1
 }
 
 test "a certificate leaves out the factors that it doesn't need" {
@@ -82,15 +83,26 @@ test "a certificate has a step for every factor but 2, however small" (side: Sid
   expect proven.has(number)
 }
 
-test "a prime that no small number is a witness for" {
-  expect decide(nat("10888869450418352160768000001"), 0) is :prime(_)  // 27! + 1
+test "a factor that can't be proved is passed over for one that can" {
+  :prime(text) = decide_minus(detour, 0, [hard]) else panic("it's unproven")
+  expect text.contains("step {easy} ") and not text.contains("step {hard} ")
 }
 
-test "a composite that gets past the screening is exposed by the search for a witness" {
-  carmichael = nat("1296198694153288947529")
-  expect find_step(each(Side.all), carmichael, [
-    Factor { prime: small(6_000_613_849_033) },
-  ]) fails Evidence.divisor(_)
+// Effort and hints
+
+test "the default effort is what README.md gives, on both sides of each boundary" {
+  (bits, effort) = each(
+    (2, 4),
+    (1_200, 4),
+    (1_201, 3),
+    (3_500, 3),
+    (3_501, 2),
+    (10_000, 2),
+    (10_001, 1),
+    (1_000_000, 1),
+  )
+  expect default_effort(one.shl(bits - 1)) == effort
+  expect default_effort(mersenne(bits)) == effort
 }
 
 test "a prime is unproven until the effort is enough" {
@@ -103,13 +115,110 @@ test "a prime is proved when it takes two factors from the same curve" {
   expect decide_minus(nat("31113375640832494017269563163"), 1) is :prime(_)
 }
 
+test "effort and hints reach a composite through any mix of sides" {
+  var number = prime_with(each(Side.all), small(1_000_003).mul(mersenne(521)))
+  for _ in 0..each(0, 1, 2) { number = prime_with(each(Side.all), number) }
+  expect decide(number, 0).unfactored().has(small(1_000_003).mul(mersenne(521)))
+  expect decide(number, 0, [small(1_000_003)]) is :prime(_)
+  expect decide(number, 1) is :prime(_)
+}
+
+// Whose turn it is
+
+test "a proof that takes no curves and no plus-step is preferred" {
+  expect decide(mersenne(19), each(0, 4)) == :prime("""
+    prime 524287
+    step 3 witness 2 rest 1 factors 2
+    step 19 witness 2 rest 2 factors 3^2
+    step 524287 witness 3 rest 511 factors 2 3^3 19
+
+    """)
+
+  // `hard` is tried first, and has a plus-step, but there's a way round it.
+  expect decide(hard, 0) is :prime(_)
+  expect decide(detour, each(0, 4), [hard]) == decide_minus(detour, 0, [hard])
+}
+
+test "an easy side doesn't wait for a hard one" {
+  number = mersenne(607)
+  expected = "prime {number}\nplus-step {number} witness 3 rest 1 factors 2^607\n"
+  expect decide(number, 0) == :prime(expected)
+  expect decide_promptly(number) == :prime(expected)
+}
+
+test "nor does the easy side of a factor that's only found at a high level" {
+  // Level 2 finds the factor, and would be enough for its minus side too.
+  factor = mersenne(521)
+  expect decide_minus(factor, 2) is :prime(_)
+  multiple = factor.mul(small(480_511_746_297_857))
+  number = prime_with(each(Side.all), multiple)
+  expect decide(number, 1) is :unproven(_)
+  expect decide(number, 2) is :prime(text) and text.contains("plus-step {factor} ")
+}
+
+test "a short prime gets its levels sooner, but none above the effort" {
+  // Both sides of `short` resist level 2.
+  short = difference(one.shl(255), small(19))
+  schedule = Schedule { bits: 9 * 255, effort: each(2, 3), allowed_sides: :both }
+  var search = Search { hints: [] }
+  expect search.try_proof(short, Sweep { schedule, level: 1, sides: :both })
+    == (schedule.effort == 3)
+}
+
+// What an unproven verdict lists
+
 test "what's unfactored further down the tree is reported" {
   expect decide_minus(hard.mul(small(50)).add(one), 0).unfactored() == [hard_core]
 }
 
-test "a factor that can't be proved is passed over for one that can" {
-  :prime(text) = decide_minus(detour, 0, [hard]) else panic("it's unproven")
-  expect text.contains("step {easy} ") and not text.contains("step {hard} ")
+test "every composite that holds up a factor is listed" {
+  other = small(65_537 * 65_539)
+  number = prime_with(:minus, prime_with(:minus, other.mul(hard_core)))
+  expect Set.of(decide_minus(number, 0, [other]).unfactored()) == Set.of([other, hard_core])
+}
+
+test "a composite that holds up two factors is listed once" {
+  first = prime_with(:minus, hard_core)
+  second = prime_with(:minus, hard_core.mul(small(3)))
+  number = prime_with(:minus, first.mul(second).shl(20))
+  expect decide_minus(number, 0, [first]).unfactored() == [hard_core]
+}
+
+test "a composite that the proof found a way round isn't listed" {
+  below = small(1_000_003 * 1_000_033)
+  blocked = prime_with(:minus, below)
+  beside = nat("10000000000000000051").mul(nat("100000000000000000039"))
+  number = prime_with(:minus, detour.mul(blocked).mul(beside))
+  expect Set.of(decide_minus(number, 0, [hard, detour, blocked]).unfactored())
+    == Set.of([beside, below])
+}
+
+test "what's in the way is listed for both sides, at any depth, with the minus side first" {
+  expect decide(hemmed_in, 0).unfactored() == hems
+
+  stuck_below = decide(prime_with(:minus, hemmed_in.pow(2)), 0).unfactored()
+  expect stuck_below.size == 3 and stuck_below[..2] == hems
+  stuck_above = decide(prime_with(:plus, hemmed_in.pow(2)), 0).unfactored()
+  expect stuck_above.size == 3 and stuck_above[1..] == hems
+}
+
+// Composites that pass for primes
+
+test "a composite that gets past the screening is exposed by the search for a witness" {
+  carmichael = nat("1296198694153288947529")
+  expect find_step(each(Side.all), carmichael, [
+    Factor { prime: small(6_000_613_849_033) },
+  ]) fails Evidence.divisor(_)
+}
+
+test "a composite that passes the screening is never called unproven" {
+  impostor = each(Impostor.ordinary, :stubborn, :stuck)
+  expect decide(impostor.number(), each(0, 1), sides: each(Sides.all)) is :composite(_)
+}
+
+test "a composite that passes the screening is exposed before the long levels" {
+  expect screening.find_evidence(Impostor.long.number()) is none
+  expect decide_promptly(Impostor.long.number(), sides: each(Sides.all)) is :composite(_)
 }
 
 test "a composite factor that passes the screening is listed, and split like any other" {
@@ -121,22 +230,6 @@ test "a composite factor that passes the screening is listed, and split like any
   expect decide_minus(number, 0).unfactored() == [impostor.number()]
   expect decide_minus(number, 0, [impostor.p]) is :prime(_)
   expect decide_minus(number, 1) is :prime(_)
-}
-
-test "a composite that passes the screening is never called unproven" {
-  impostor = each(Impostor.ordinary, :stubborn, :stuck)
-  expect decide(impostor.number(), each(0, 1), sides: each(Sides.all)) is :composite(_)
-}
-
-// Allows the highest effort, but only the time for its first few sweeps of each side.
-fn decide_promptly(number: Nat, hints: [Nat] = [], sides: Sides = :both) -> Outcome {
-  limits = tasks.Limits { cpu: :total(if sides is :both { 10s } else { 5s }) }
-  tasks.isolated(limits: limits, () => decide(number, 7, hints, sides))
-}
-
-test "a composite that passes the screening is exposed before the long levels" {
-  expect screening.find_evidence(Impostor.long.number()) is none
-  expect decide_promptly(Impostor.long.number(), sides: each(Sides.all)) is :composite(_)
 }
 
 test "wherever a composite passes for a prime, it doesn't hold up an easy proof" {
@@ -155,27 +248,7 @@ test "wherever a composite passes for a prime, it doesn't hold up an easy proof"
   expect decide_promptly(number, hints, each(Sides.all)) is :prime(_)
 }
 
-test "a composite that the proof found a way round isn't listed" {
-  below = small(1_000_003 * 1_000_033)
-  blocked = prime_with(:minus, below)
-  beside = nat("10000000000000000051").mul(nat("100000000000000000039"))
-  number = prime_with(:minus, detour.mul(blocked).mul(beside))
-  expect Set.of(decide_minus(number, 0, [hard, detour, blocked]).unfactored())
-    == Set.of([beside, below])
-}
-
-test "every composite that holds up a factor is listed" {
-  other = small(65_537 * 65_539)
-  number = prime_with(:minus, prime_with(:minus, other.mul(hard_core)))
-  expect Set.of(decide_minus(number, 0, [other]).unfactored()) == Set.of([other, hard_core])
-}
-
-test "a composite that holds up two factors is listed once" {
-  first = prime_with(:minus, hard_core)
-  second = prime_with(:minus, hard_core.mul(small(3)))
-  number = prime_with(:minus, first.mul(second).shl(20))
-  expect decide_minus(number, 0, [first]).unfactored() == [hard_core]
-}
+// The search against models, on generated primes
 
 // The kinds of divisor that the number below a prime can have. All but the first are of no use
 // until p * q is split, which is `depth` steps of the proof further down.
@@ -228,69 +301,6 @@ test "a prime is proved just when enough of it is in reach, and otherwise what's
   expect not unfactored.is_empty() and Set.of(unfactored).size == unfactored.size
   expect unfactored.all(listed => blockers.any(block => block.core() == listed))
   expect blockers.all(block => block.depth > 0 or unfactored.has(block.core()))
-}
-
-// Both sides
-
-// Trial division leaves one composite below this prime, and one above it.
-const hemmed_in = small(5_952_800_463_308_374_667)
-const hems = [small(2_976_400_231_654_187_333), small(496_066_705_275_697_889)]
-
-test "an easy side doesn't wait for a hard one" {
-  number = mersenne(607)
-  expected = "prime {number}\nplus-step {number} witness 3 rest 1 factors 2^607\n"
-  expect decide(number, 0) == :prime(expected)
-  expect decide_promptly(number) == :prime(expected)
-}
-
-test "nor does the easy side of a factor that's only found at a high level" {
-  // Level 2 finds the factor, and would be enough for its minus side too.
-  factor = mersenne(521)
-  expect decide_minus(factor, 2) is :prime(_)
-  multiple = factor.mul(small(480_511_746_297_857))
-  number = prime_with(each(Side.all), multiple)
-  expect decide(number, 1) is :unproven(_)
-  expect decide(number, 2) is :prime(text) and text.contains("plus-step {factor} ")
-}
-
-test "a short prime gets its levels sooner, but none above the effort" {
-  // Both sides of `short` resist level 2.
-  short = difference(one.shl(255), small(19))
-  schedule = Schedule { bits: 9 * 255, effort: each(2, 3), allowed_sides: :both }
-  var search = Search { hints: [] }
-  expect search.try_proof(short, Sweep { schedule, level: 1, sides: :both })
-    == (schedule.effort == 3)
-}
-
-test "a proof that takes no curves and no plus-step is preferred" {
-  expect decide(mersenne(19), each(0, 4)) == :prime("""
-    prime 524287
-    step 3 witness 2 rest 1 factors 2
-    step 19 witness 2 rest 2 factors 3^2
-    step 524287 witness 3 rest 511 factors 2 3^3 19
-
-    """)
-
-  // `hard` is tried first, and has a plus-step, but there's a way round it.
-  expect decide(hard, 0) is :prime(_)
-  expect decide(detour, each(0, 4), [hard]) == decide_minus(detour, 0, [hard])
-}
-
-test "what's in the way is listed for both sides, at any depth, with the minus side first" {
-  expect decide(hemmed_in, 0).unfactored() == hems
-
-  stuck_below = decide(prime_with(:minus, hemmed_in.pow(2)), 0).unfactored()
-  expect stuck_below.size == 3 and stuck_below[..2] == hems
-  stuck_above = decide(prime_with(:plus, hemmed_in.pow(2)), 0).unfactored()
-  expect stuck_above.size == 3 and stuck_above[1..] == hems
-}
-
-test "effort and hints reach a composite through any mix of sides" {
-  var number = prime_with(each(Side.all), small(1_000_003).mul(mersenne(521)))
-  for _ in 0..each(0, 1, 2) { number = prime_with(each(Side.all), number) }
-  expect decide(number, 0).unfactored().has(small(1_000_003).mul(mersenne(521)))
-  expect decide(number, 0, [small(1_000_003)]) is :prime(_)
-  expect decide(number, 1) is :prime(_)
 }
 
 fn factor_fully(whole: Nat, effort: Level, hints: [Nat]) -> Factoring {
