@@ -10,9 +10,19 @@ const million = """
   step 1000003 witness 2 rest 6 factors 166667
   """
 
+const mixed = """
+  prime 1613
+  step 17 witness 3 rest 1 factors 2^4
+  plus-step 67 witness 3 rest 4 factors 17
+  step 269 witness 2 rest 4 factors 67
+  plus-step 1613 witness 3 rest 6 factors 269
+  """
+
 fn outcome(text: Str) -> Text {
   "{check(text)}" catch fault { "{fault}" }
 }
+
+// Sound certificates
 
 expect outcome(million) == "prime 1000003"
 expect outcome(million + "\n\n") == "prime 1000003"
@@ -20,6 +30,17 @@ expect outcome("prime 2") == "prime 2"
 expect outcome("prime 5") == "prime 5"
 expect outcome("composite 561\ndivisor 33") == "composite 561"
 expect outcome("composite 341\nfermat-witness 3") == "composite 341"
+
+test "either kind of step may rest on the other, or settle the first line" {
+  expect outcome(mixed) == "prime 1613"
+  expect outcome(mixed.replace("prime 1613", "prime 269")) == "prime 269"
+
+  mersenne = "170141183460469231731687303715884105727"
+  expect outcome("prime {mersenne}\nplus-step {mersenne} witness 3 rest 1 factors 2^127\n")
+    == "prime {mersenne}"
+}
+
+// Which line is at fault
 
 test "each fault is reported at its line" {
   expect outcome("") == "faulty at line 1: expected `prime N` or `composite N`"
@@ -56,60 +77,6 @@ test "of two faults, the first is reported, even if the second is unreadable" {
   }
 }
 
-const large_steps = """
-  prime 3456010469
-  step 1000003 witness 2 rest 6 factors 166667
-  step 36000109 witness 2 rest 36 factors 1000003
-  step 864002617 witness 2 rest 24 factors 36000109
-  step 3456010469 witness 2 rest 4 factors 864002617
-  """
-
-test "a certificate of large steps is faulty without any one line, or with any two swapped" {
-  expect outcome(large_steps) == "prime 3456010469"
-  lines = large_steps.lines()
-  for i in 0..lines.size {
-    var shorter = copy lines
-    _ = shorter.remove(i)
-    expect check(shorter.join("\n")) fails Fault { .. }
-    for j in 0..i {
-      var swapped = copy lines
-      swapped.swap(i, j)
-      expect outcome(swapped.join("\n")).starts_with("faulty at line {j + 1}:")
-    }
-  }
-}
-
-test "a step can't rest on itself, on 1 or on 0" {
-  factor = each("15", "1", "0")
-  expect outcome("prime 15\nstep 15 witness 14 rest 14 factors {factor}")
-    == "faulty at line 2: no earlier step proves the factor {factor} prime"
-}
-
-test "evidence is accepted exactly when it's true" {
-  for number in 0..40 {
-    for given in 0..45 {
-      accepted = "composite {number}"
-      expect (outcome("{accepted}\ndivisor {given}") == accepted)
-        == (1 < given < number and number % given == 0)
-
-      var power = 1
-      for _ in 1..number { power = power * given % number }
-      expect (outcome("{accepted}\nfermat-witness {given}") == accepted)
-        == (0 < given < number and power != 1)
-    }
-  }
-}
-
-test "a composite needs evidence, and nothing else" {
-  expect outcome("composite 15\n\n") == "faulty at line 1: no evidence follows"
-  expect outcome("composite 15\ndivisor 3\ndivisor 4")
-    == "faulty at line 3: this isn't a divisor of N that's above 1 and below N"
-  expect outcome("composite 15\nfermat-witness 4\ndivisor 4")
-    == "faulty at line 2: the witness has to be from 1 to N - 1, with witness^(N-1) not 1"
-  expect outcome("composite 15\nstep 3 witness 2 rest 1 factors 2")
-    == "faulty at line 2: expected `divisor D` or `fermat-witness A`"
-}
-
 test "damage never makes the checker hang, or accept an unproven number" (at: u16, byte: u8?) {
   var damaged = copy million.bytes
   index = Int(at) % damaged.size
@@ -122,26 +89,11 @@ test "damage never makes the checker hang, or accept an unproven number" (at: u1
   expect said == "prime 1000003" or said.starts_with("faulty at line ")
 }
 
+// A step's conditions
+
 test "a step for 1 is faulted for that, since its arithmetic is right" {
   expect outcome("prime 1\nstep 1 witness 1 rest 0 factors {each("2^2", "2")}")
     == "faulty at line 2: N has to be above 1"
-}
-
-const mixed = """
-  prime 1613
-  step 17 witness 3 rest 1 factors 2^4
-  plus-step 67 witness 3 rest 4 factors 17
-  step 269 witness 2 rest 4 factors 67
-  plus-step 1613 witness 3 rest 6 factors 269
-  """
-
-test "either kind of step may rest on the other, or settle the first line" {
-  expect outcome(mixed) == "prime 1613"
-  expect outcome(mixed.replace("prime 1613", "prime 269")) == "prime 269"
-
-  mersenne = "170141183460469231731687303715884105727"
-  expect outcome("prime {mersenne}\nplus-step {mersenne} witness 3 rest 1 factors 2^127\n")
-    == "prime {mersenne}"
 }
 
 test "a plus-step is faulted for the first condition that it breaks" {
@@ -172,43 +124,18 @@ test "the other rules for steps apply to a plus-step" {
   expect check("prime 7\n{seven}\n{seven} 2") fails Fault { line_number: 3, .. }
 }
 
-const step_advice = "expected `step N witness A rest R factors Q Q^E ...`"
-const plus_step_advice = "expected `plus-step N witness A rest R factors Q Q^E ...`"
-
-test "a mistyped plus-step is told to look like one, but only under `prime N`" {
-  expect outcome("prime 47\n\n\n  plus-step 47 witness x rest 3 factors 2^4\n")
-    == "faulty at line 4: {plus_step_advice}"
-  expect outcome("prime 47\nplus-steps 47 witness 3 rest 3 factors 2^4\nplus-step 47\n")
-    == "faulty at line 2: {step_advice}"
-  expect outcome("composite 561\ndivisor 3\nplus-step 47\n")
-    == "faulty at line 3: expected `divisor D` or `fermat-witness A`"
-  expect outcome("plus-step 47") == "faulty at line 1: expected `prime N` or `composite N`"
+test "a small step that's given is still checked" {
+  expect outcome("""
+    prime 1000003
+    step 166667 witness 2 rest 335 factors 499
+    step 1000003 witness 2 rest 6 factors 166667
+    """)
+    == "faulty at line 2: the rest times the factors isn't N - 1"
+  expect outcome("prime 7\nplus-step 7 witness 3 rest 2 factors 2^3")
+    == "faulty at line 2: the rest times the factors isn't N + 1"
 }
 
-test "however a sound step is mistyped after its first word, following the advice mends it" {
-  lines = mixed.lines()
-  at = each(1..lines.size)
-  words = lines[at].words().list()
-  var mistyped = copy words
-  match each("replace", "drop", "cut") {
-    "replace" => mistyped[each(1..words.size)] = "x"
-    "drop" => _ = mistyped.remove(each(1..words.size))
-    else => mistyped.truncate(each(1..words.size))
-  }
-
-  space = each(" ", "\t")
-  said = outcome(mixed.replace(lines[at], "{space}{mistyped.join(space)}\r"))
-  [reason, form, ""] = said.split('`').list() else panic("there's no advice")
-  expect reason == "faulty at line {at + 1}: expected "
-  mended = form
-    .replace("N", words[1])
-    .replace("A", words[3])
-    .replace("R", words[5])
-    .replace("Q Q^E ...", words[7])
-  expect outcome(mixed.replace(lines[at], mended)) == "prime 1613"
-}
-
-// Short certificates
+// Which numbers need a step
 
 test "a number needs no step exactly when it's a prime below a million" {
   // 997^2 is the last square of a prime below the limit. 2^32 + 3 and 2^64 + 3 both end like 3.
@@ -262,15 +189,33 @@ test "a factor of a million or more still needs a step" {
     == "faulty at line 2: no earlier step proves the factor 1000003 prime"
 }
 
-test "a small step that's given is still checked" {
-  expect outcome("""
-    prime 1000003
-    step 166667 witness 2 rest 335 factors 499
-    step 1000003 witness 2 rest 6 factors 166667
-    """)
-    == "faulty at line 2: the rest times the factors isn't N - 1"
-  expect outcome("prime 7\nplus-step 7 witness 3 rest 2 factors 2^3")
-    == "faulty at line 2: the rest times the factors isn't N + 1"
+const large_steps = """
+  prime 3456010469
+  step 1000003 witness 2 rest 6 factors 166667
+  step 36000109 witness 2 rest 36 factors 1000003
+  step 864002617 witness 2 rest 24 factors 36000109
+  step 3456010469 witness 2 rest 4 factors 864002617
+  """
+
+test "a certificate of large steps is faulty without any one line, or with any two swapped" {
+  expect outcome(large_steps) == "prime 3456010469"
+  lines = large_steps.lines()
+  for i in 0..lines.size {
+    var shorter = copy lines
+    _ = shorter.remove(i)
+    expect check(shorter.join("\n")) fails Fault { .. }
+    for j in 0..i {
+      var swapped = copy lines
+      swapped.swap(i, j)
+      expect outcome(swapped.join("\n")).starts_with("faulty at line {j + 1}:")
+    }
+  }
+}
+
+test "a step can't rest on itself, on 1 or on 0" {
+  factor = each("15", "1", "0")
+  expect outcome("prime 15\nstep 15 witness 14 rest 14 factors {factor}")
+    == "faulty at line 2: no earlier step proves the factor {factor} prime"
 }
 
 test "a small composite can't stand in for a prime factor" {
@@ -279,6 +224,71 @@ test "a small composite can't stand in for a prime factor" {
     == "faulty at line 2: no earlier step proves the factor 14 prime"
   expect outcome("prime 9\nplus-step 9 witness 7 rest 1 factors 10")
     == "faulty at line 2: no earlier step proves the factor 10 prime"
+}
+
+// Evidence for a composite
+
+test "evidence is accepted exactly when it's true" {
+  for number in 0..40 {
+    for given in 0..45 {
+      accepted = "composite {number}"
+      expect (outcome("{accepted}\ndivisor {given}") == accepted)
+        == (1 < given < number and number % given == 0)
+
+      var power = 1
+      for _ in 1..number { power = power * given % number }
+      expect (outcome("{accepted}\nfermat-witness {given}") == accepted)
+        == (0 < given < number and power != 1)
+    }
+  }
+}
+
+test "a composite needs evidence, and nothing else" {
+  expect outcome("composite 15\n\n") == "faulty at line 1: no evidence follows"
+  expect outcome("composite 15\ndivisor 3\ndivisor 4")
+    == "faulty at line 3: this isn't a divisor of N that's above 1 and below N"
+  expect outcome("composite 15\nfermat-witness 4\ndivisor 4")
+    == "faulty at line 2: the witness has to be from 1 to N - 1, with witness^(N-1) not 1"
+  expect outcome("composite 15\nstep 3 witness 2 rest 1 factors 2")
+    == "faulty at line 2: expected `divisor D` or `fermat-witness A`"
+}
+
+// Advice for a mistyped line
+
+const step_advice = "expected `step N witness A rest R factors Q Q^E ...`"
+const plus_step_advice = "expected `plus-step N witness A rest R factors Q Q^E ...`"
+
+test "a mistyped plus-step is told to look like one, but only under `prime N`" {
+  expect outcome("prime 47\n\n\n  plus-step 47 witness x rest 3 factors 2^4\n")
+    == "faulty at line 4: {plus_step_advice}"
+  expect outcome("prime 47\nplus-steps 47 witness 3 rest 3 factors 2^4\nplus-step 47\n")
+    == "faulty at line 2: {step_advice}"
+  expect outcome("composite 561\ndivisor 3\nplus-step 47\n")
+    == "faulty at line 3: expected `divisor D` or `fermat-witness A`"
+  expect outcome("plus-step 47") == "faulty at line 1: expected `prime N` or `composite N`"
+}
+
+test "however a sound step is mistyped after its first word, following the advice mends it" {
+  lines = mixed.lines()
+  at = each(1..lines.size)
+  words = lines[at].words().list()
+  var mistyped = copy words
+  match each("replace", "drop", "cut") {
+    "replace" => mistyped[each(1..words.size)] = "x"
+    "drop" => _ = mistyped.remove(each(1..words.size))
+    else => mistyped.truncate(each(1..words.size))
+  }
+
+  space = each(" ", "\t")
+  said = outcome(mixed.replace(lines[at], "{space}{mistyped.join(space)}\r"))
+  [reason, form, ""] = said.split('`').list() else panic("there's no advice")
+  expect reason == "faulty at line {at + 1}: expected "
+  mended = form
+    .replace("N", words[1])
+    .replace("A", words[3])
+    .replace("R", words[5])
+    .replace("Q Q^E ...", words[7])
+  expect outcome(mixed.replace(lines[at], mended)) == "prime 1613"
 }
 
 // Memory
