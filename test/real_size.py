@@ -2,21 +2,13 @@
 """Runs the built program, $PROGRAM, on long numbers, and checks what it prints with a second
 checker that shares none of its code or its arithmetic."""
 import math
-import os
 import random
-import subprocess
-import sys
+import unittest
 
-if hasattr(sys, "set_int_max_str_digits"):
-    sys.set_int_max_str_digits(0)
+from helpers import draw_prime, prime_beside, run
 
-
-def run(arguments, text="", cores=None, timeout=None):
-    environment = dict(os.environ, **({"STET_CORES": str(cores)} if cores else {}))
-    done = subprocess.run([os.environ["PROGRAM"], *map(str, arguments)], input=text, text=True,
-                          capture_output=True, env=environment, timeout=timeout)
-    assert done.stderr == "", done.stderr
-    return done.returncode, done.stdout
+# Two primes of 40 and 41 digits, which only a hint can part.
+P, Q = 10**39 + 3, 3 * 10**40 + 14243
 
 
 def lucas(a, k, n):
@@ -50,119 +42,138 @@ def proven_prime(certificate):
     return int(heading[1])
 
 
-def expect_prime(n, *options):
-    code, certificate = run(["prove", *options], str(n))
-    assert code == 0 and proven_prime(certificate) == n, n
-    assert run(["check"], certificate) == (0, f"prime {n}\n")
-    return certificate
+class Prove(unittest.TestCase):
+    def expect_prime(self, n, *options):
+        code, certificate = run("prove", *options, text=str(n))
+        self.assertEqual(code, 0)
+        self.assertEqual(proven_prime(certificate), n)
+        self.assertEqual(run("check", text=certificate), (0, f"prime {n}\n"))
+        return certificate
+
+    def expect_composite(self, n):
+        code, certificate = run("prove", text=str(n))
+        verdict, number, kind, given = certificate.split()
+        self.assertEqual((code, verdict, int(number)), (1, "composite", n))
+        value = int(given)
+        self.assertTrue(1 < value < n)
+        if kind == "divisor":
+            self.assertEqual(n % value, 0)
+        else:
+            self.assertEqual(kind, "fermat-witness")
+            self.assertNotEqual(pow(value, n - 1, n), 1)
+        self.assertEqual(run("check", text=certificate), (1, f"composite {n}\n"))
+
+    def test_published_primes(self):
+        # The first four need the elliptic curve method.
+        for prime in [2**255 - 19, 2**256 - 2**32 - 977, 2**448 - 2**224 - 1, 2**521 - 1,
+                      math.factorial(427) + 1, 3 * 2**3912 + 1]:
+            with self.subTest(bits=prime.bit_length()):
+                self.expect_prime(prime)
+                self.assertNotIn("plus-step", self.expect_prime(prime, "--minus-only"))
+
+    def test_no_effort_is_spent_below_a_prime_that_factors_above(self):
+        for prime in [2**607 - 1, 2**1279 - 1, 2**2203 - 1, 3 * 2**1274 - 1,
+                      math.factorial(469) - 1]:
+            with self.subTest(bits=prime.bit_length()):
+                certificate = self.expect_prime(prime)
+                for effort in range(8):
+                    self.assertEqual(run("prove", prime, "--effort", effort, timeout=10),
+                                     (0, certificate))
+
+    def test_a_short_prime_on_one_side_does_not_wait_for_the_other(self):
+        # The short prime needs level 3, which takes the other side a minute.
+        for multiplier, sign in [(1410, 1), (5900, -1)]:
+            with self.subTest(sign=sign):
+                prime = multiplier * (2**255 - 19) ** 12 + sign
+                code, certificate = run("prove", prime, "--effort", 7, cores=1, timeout=15)
+                self.assertEqual(code, 0)
+                self.assertEqual(proven_prime(certificate), prime)
+
+    def test_long_composites(self):
+        for composite in [2**1277 - 1, 2**4096 + 1, (2**521 - 1) ** 2, 10**6000 + 2]:
+            with self.subTest(bits=composite.bit_length()):
+                self.expect_composite(composite)
+
+    def test_a_hint_splits_what_the_curves_cannot(self):
+        prime = 2 * P * Q + 1
+        self.assertEqual(run("prove", prime, "--effort", 2, "--minus-only"),
+                         (3, f"unproven {prime}\neffort 2\nunfactored {P * Q}\n"))
+        self.expect_prime(prime, "--hint", P, "--minus-only")
+
+    def test_the_length_decides_the_default_effort(self):
+        # These primes have 266, 1,331, 3,709 and 10,047 bits.
+        for multiplier, exponent, effort in [(2, 1, 4), (1038, 5, 3), (3600, 14, 2), (12072, 38, 1)]:
+            with self.subTest(effort=effort):
+                prime = multiplier * (P * Q) ** exponent + 1
+                self.assertEqual(run("prove", "--minus-only", text=str(prime)),
+                                 (3, f"unproven {prime}\neffort {effort}\nunfactored {P * Q}\n"))
+
+    def test_a_composite_factor_that_passes_the_quick_screening(self):
+        self.expect_prime(36 * 65707 * 131413 + 1)
+
+    def test_a_level_finds_most_factors_of_its_number_of_digits(self):
+        draws = random.Random(1)
+        for level, digits in [(1, 10), (2, 15), (3, 20)]:
+            # The prime 2^127 - 1 is too long to be found first.
+            primes = [prime_beside(draw_prime(draws, digits) * (2**127 - 1), 1) for _ in range(20)]
+            with self.subTest(level=level):
+                codes = [run("prove", n, "--effort", level, "--minus-only")[0] for n in primes]
+                self.assertLessEqual(set(codes), {0, 3})
+                self.assertGreater(codes.count(0), 10)
 
 
-def expect_short(*arguments):
-    _, full = run(arguments)
-    heading, *steps = full.splitlines(keepends=True)
-    assert len(steps) > 0 and proven_prime(full)
-    short = heading + "".join(step for step in steps if int(step.split()[1]) >= 1_000_000)
-    assert run([*arguments, "--short"]) == (0, short)
-    assert run(["check"], short) == (0, heading)
-    return short
+class Generate(unittest.TestCase):
+    def test_1000_digits(self):
+        code, certificate = run("generate", "--digits", 1000, "--seed", 1)
+        self.assertEqual(code, 0)
+        self.assertEqual(len(str(proven_prime(certificate))), 1000)
+
+    def test_2048_bits(self):
+        code, certificate = run("generate", "--bits", 2048)
+        self.assertEqual(code, 0)
+        self.assertEqual(proven_prime(certificate).bit_length(), 2048)
+        self.assertNotIn("plus-step", certificate)
 
 
-def expect_composite(n):
-    code, certificate = run(["prove"], str(n))
-    verdict, number, kind, given = certificate.split()
-    assert (code, verdict, int(number)) == (1, "composite", n)
-    value = int(given)
-    assert 1 < value < n
-    if kind == "divisor":
-        assert n % value == 0
-    else:
-        assert kind == "fermat-witness" and pow(value, n - 1, n) != 1
-    assert run(["check"], certificate) == (1, f"composite {n}\n")
+class ProveAndGenerate(unittest.TestCase):
+    def expect_short(self, *arguments):
+        _, full = run(*arguments)
+        heading, *steps = full.splitlines(keepends=True)
+        self.assertTrue(steps and proven_prime(full))
+        short = heading + "".join(step for step in steps if int(step.split()[1]) >= 1_000_000)
+        self.assertEqual(run(*arguments, "--short"), (0, short))
+        self.assertEqual(run("check", text=short), (0, heading))
+        return short
+
+    def test_short_leaves_out_just_the_small_steps(self):
+        self.assertEqual(self.expect_short("prove", 2**255 - 19).count("step"), 4)
+        self.expect_short("prove", math.factorial(427) + 1, "--minus-only")
+        self.expect_short("prove", math.factorial(469) - 1)
+        self.expect_short("generate", "--digits", 1000, "--seed", 1)
+
+    def test_the_number_of_cores_changes_nothing(self):
+        for arguments in [["generate", "--digits", 300, "--seed", 7], ["prove", 2**255 - 19],
+                          ["prove", math.factorial(166) - 1]]:
+            with self.subTest(arguments=arguments):
+                self.assertEqual(run(*arguments, cores=1), run(*arguments))
 
 
-def first_probable_prime(start, stride):
-    while any(pow(base, start - 1, start) != 1 for base in (2, 3, 5, 7)):
-        start += stride
-    return start
+class Check(unittest.TestCase):
+    def test_a_long_certificate_and_a_fault_at_its_very_end(self):
+        sound = "prime 3\n" + "step 3 witness 2 rest 1 factors 2\n" * 100_000
+        self.assertEqual(run("check", text=sound), (0, "prime 3\n"))
+        self.assertEqual(run("check", text=sound + "step 9 witness 2 rest 1 factors 2^3\n"),
+                         (4, "faulty at line 100002: witness^(N-1) isn't 1 modulo N\n"))
+
+    def test_many_of_the_slowest_factor_that_needs_no_step(self):
+        text = "prime 11999797\n" + "step 11999797 witness 2 rest 12 factors 999983\n" * 100_000
+        self.assertEqual(run("check", text=text, timeout=20), (0, "prime 11999797\n"))
+
+    def test_files_of_20_megabytes(self):
+        self.assertEqual(run("check", text="prime 7" + "\n" * 20_000_000), (0, "prime 7\n"))
+        self.assertEqual(run("check", text="1000003\n" * 2_500_000),
+                         (4, "faulty at line 1: expected `prime N` or `composite N`\n"))
 
 
-# Published primes. The first four need the elliptic curve method.
-for prime in [2**255 - 19, 2**256 - 2**32 - 977, 2**448 - 2**224 - 1, 2**521 - 1,
-              math.factorial(427) + 1, 3 * 2**3912 + 1]:
-    expect_prime(prime)
-    assert "plus-step" not in expect_prime(prime, "--minus-only")
-
-# Only the number above each of these factors, and no effort is spent on the one below.
-for prime in [2**607 - 1, 2**1279 - 1, 2**2203 - 1, 3 * 2**1274 - 1, math.factorial(469) - 1]:
-    certificate = expect_prime(prime)
-    for effort in range(8):
-        assert run(["prove", prime, "--effort", effort], timeout=10) == (0, certificate)
-
-# One side of each rests on a short prime that needs level 3. That takes the other side a minute.
-for prime in [1410 * (2**255 - 19) ** 12 + 1, 5900 * (2**255 - 19) ** 12 - 1]:
-    code, certificate = run(["prove", prime, "--effort", 7], cores=1, timeout=15)
-    assert code == 0 and proven_prime(certificate) == prime
-
-for composite in [2**1277 - 1, 2**4096 + 1, (2**521 - 1) ** 2, 10**6000 + 2]:
-    expect_composite(composite)
-
-# Below this prime are 2 and two primes of 40 digits, which only a hint can part.
-small, large = 10**39 + 3, 3 * 10**40 + 14243
-hard = 2 * small * large + 1
-assert run(["prove", hard, "--effort", 2, "--minus-only"]) == (
-    3, f"unproven {hard}\neffort 2\nunfactored {small * large}\n")
-expect_prime(hard, "--hint", small, "--minus-only")
-
-# Without --effort, the length decides. These primes have 266, 1,331, 3,709 and 10,047 bits.
-for multiplier, exponent, effort in [(2, 1, 4), (1038, 5, 3), (3600, 14, 2), (12072, 38, 1)]:
-    prime = multiplier * (small * large) ** exponent + 1
-    assert run(["prove", "--minus-only"], str(prime)) == (
-        3, f"unproven {prime}\neffort {effort}\nunfactored {small * large}\n")
-
-# The one large factor below this prime, 65707 * 131413, passes the quick screening.
-expect_prime(310851143677)
-
-# A level finds most factors of its number of digits. Each of these primes has one below it, times
-# the prime 2^127 - 1, which is too long to be found first.
-draws = random.Random(1)
-for effort, digits in [(1, 10), (2, 15), (3, 20)]:
-    proved = 0
-    for _ in range(20):
-        factor = first_probable_prime(draws.randrange(10 ** (digits - 1), 10**digits) | 1, 2)
-        stride = 2 * factor * (2**127 - 1)
-        prime = first_probable_prime(stride + 1, stride)
-        code, _ = run(["prove", prime, "--effort", effort, "--minus-only"])
-        assert code in (0, 3)
-        proved += code == 0
-    assert proved > 10, (effort, proved)
-
-code, certificate = run(["generate", "--digits", 1000, "--seed", 1])
-assert code == 0 and len(str(proven_prime(certificate))) == 1000
-code, certificate = run(["generate", "--bits", 2048])
-assert code == 0 and proven_prime(certificate).bit_length() == 2048
-assert "plus-step" not in certificate
-
-assert expect_short("prove", 2**255 - 19).count("step") == 4
-expect_short("prove", math.factorial(427) + 1, "--minus-only")
-expect_short("prove", math.factorial(469) - 1)
-expect_short("generate", "--digits", 1000, "--seed", 1)
-
-# The number of cores changes nothing.
-for arguments in [["generate", "--digits", 300, "--seed", 7], ["prove", 2**255 - 19],
-                  ["prove", math.factorial(166) - 1]]:
-    assert run(arguments, cores=1) == run(arguments)
-
-# A long certificate, and a fault at its very end.
-steps = "prime 3\n" + "step 3 witness 2 rest 1 factors 2\n" * 100_000
-assert run(["check"], steps) == (0, "prime 3\n")
-assert run(["check"], steps + "step 9 witness 2 rest 1 factors 2^3\n") == (
-    4, "faulty at line 100002: witness^(N-1) isn't 1 modulo N\n")
-
-# Many factors that have no step, and take the longest to test.
-steps = "prime 11999797\n" + "step 11999797 witness 2 rest 12 factors 999983\n" * 100_000
-assert run(["check"], steps, timeout=20) == (0, "prime 11999797\n")
-
-# Files of 20 MB.
-assert run(["check"], "prime 7" + "\n" * 20_000_000) == (0, "prime 7\n")
-assert run(["check"], "1000003\n" * 2_500_000) == (
-    4, "faulty at line 1: expected `prime N` or `composite N`\n")
+if __name__ == "__main__":
+    unittest.main()
