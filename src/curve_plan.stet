@@ -5,7 +5,7 @@ import ./small_primes
 
 pub const top_level = 7
 
-// How hard to look for a factor. Level 0 is trial division, and each of the others adds curves.
+// Level 0 is trial division, and each of the others adds curves.
 pub type Level = Int where 0 <= it <= top_level
 pub type CurveLevel = Int where 1 <= it <= top_level
 
